@@ -12,3 +12,15 @@ Each packet is one UDP datagram. Numbers are big-endian, and sizes in brackets a
 A unit sends HELLO to the server's port, and repeats it until an OFFER comes. The OFFER comes from a new port, which serves only this download. The unit takes one offer, and sends ACCEPT there until the download begins. From then on, both sides ignore any datagram without the token.
 
 The server sends each OFFER once, and it's no larger than the HELLO, so a forged sender's address can't be used to flood anyone.
+
+## What a unit does
+The image is cut into blocks of 512 bytes, of which the last may be shorter. A block's *position* counts from 1, but all that the unit sees is a one-byte *counter*. Units differ in four ways, which makes 256 behaviors.
+
+| Detail | Choices | Meaning |
+|-|-|-|
+| Rollover | zero or one | The counter that follows 255. |
+| Buffer | 1 to 8 blocks | A unit takes a block whose counter is that of one of the next so many positions, and discards any other. It holds the block until all before it have come, and then *stores* it. With a buffer of 1, it discards every block that arrives early. |
+| Acknowledgment interval | 1 to 8 blocks | It sends an ACK when the number of blocks stored reaches or passes a multiple of this. |
+| Discards | acknowledged or quiet | Whether it also sends an ACK when it discards a block. |
+
+Every unit answers a POLL with an ACK. An ACK has the counter of the last block stored, which is 0 before the first. A unit numbers its ACKs from 1, and that number always wraps from 255 to 0.

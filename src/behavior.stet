@@ -1,0 +1,42 @@
+// The details that radio units disagree about.
+
+// The counter is one byte, and starts at 1. This is what follows 255.
+pub type Rollover = zero | one
+
+// Returns the counter that stands for the block at `position`. The first block is at 1.
+pub fn Rollover.counter_for(self, position: Size) -> u8 {
+  if position <= 255 { return u8(position) }
+  match self {
+    :zero => u8(position % 256)
+    :one => u8((position - 1) % 255 + 1)
+  }
+}
+
+pub const max_buffer = 8
+pub const max_ack_interval = 8
+
+pub type BufferSize = Int where 1 <= it <= max_buffer
+pub type AckInterval = Int where 1 <= it <= max_ack_interval
+
+pub data Behavior {
+  buffer: BufferSize,  // with room for just one block, a unit discards any that arrives early
+  ack_interval: AckInterval,
+  acks_discards: Bool,
+  rollover: Rollover,
+}
+
+// Returns every described behavior.
+pub fn catalog() -> List<Behavior> {
+  var behaviors = List<Behavior>()
+  for buffer in 1..=max_buffer {
+    for ack_interval in 1..=max_ack_interval {
+      for acks_discards in [true, false] {
+        for rollover in Rollover.all {
+          behaviors.push(Behavior { buffer, ack_interval, acks_discards, rollover })
+        }
+      }
+    }
+  }
+
+  behaviors
+}

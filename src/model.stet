@@ -1,0 +1,70 @@
+// A model of one radio unit: what it does with each frame that it hears.
+
+import ./behavior { Behavior }
+
+// A unit sees only the counter. The position says whose bytes the frame carries.
+pub data Block { position: Size, counter: u8 }
+
+pub type Frame = block(Block) | poll
+
+pub data Ack {
+  number: u8,   // a unit numbers its replies, so a gap shows how many were lost
+  counter: u8,  // that of the last block stored
+}
+
+pub data Unit {
+  behavior: Behavior,
+  stored: Size = 0,  // how many blocks it has, with no gap
+  held: u8 = 0,      // bit i is set if the block at stored + 1 + i waits in the buffer
+  acks_sent: u8 = 0,
+}
+
+pub data Reaction { unit: Unit, ack: Ack? }
+
+// Returns the place in the buffer for a block with this counter, or none if it would be discarded.
+fn Unit.slot_for(self, counter: u8) -> Int? {
+  for slot in 0..@behavior.buffer {
+    if @behavior.rollover.counter_for(@stored + 1 + slot) == counter { return slot }
+  }
+
+  none
+}
+
+// Returns where in the image the unit would put a block with this counter.
+pub fn Unit.position_for(self, counter: u8) -> Int? {
+  @slot_for(counter).map(slot => @stored + 1 + slot)
+}
+
+pub fn Unit.misplaces(self, frame: Frame) -> Bool {
+  frame is :block(block) and @position_for(block.counter) is some(at) and at != block.position
+}
+
+fn Unit.acknowledge(self) -> Reaction {
+  number = @acks_sent +% 1
+  Reaction {
+    unit: Unit { ..self, acks_sent: number },
+    ack: Ack { number, counter: @behavior.rollover.counter_for(@stored) },
+  }
+}
+
+// Fills a slot, and stores every block that no longer has a gap before it.
+fn Unit.with_slot_filled(self, slot: Int) -> Unit {
+  var held = @held | (u8(1) << slot), stored = @stored
+  while (held & 1) == 1 {
+    held >>= 1
+    stored += 1
+  }
+
+  Unit { ..self, stored, held }
+}
+
+pub fn Unit.hear(self, frame: Frame) -> Reaction {
+  :block(block) = frame else return @acknowledge()
+  slot = @slot_for(block.counter) else {
+    return if @behavior.acks_discards { @acknowledge() } else { Reaction { unit: self, ack: none } }
+  }
+
+  unit = @with_slot_filled(slot)
+  is_ack_due = unit.stored / @behavior.ack_interval > @stored / @behavior.ack_interval
+  if is_ack_due { unit.acknowledge() } else { Reaction { unit, ack: none } }
+}
