@@ -74,3 +74,10 @@ pub fn Belief.observe(edit self, serial: u32, ack: Ack) {
   possible = after_silences(confirmed, pending)
   self = Belief { answered: serial, confirmed, pending, possible }
 }
+
+// Returns how many blocks the unit has surely stored.
+pub fn Belief.stored(self) -> Size {
+  require not @confirmed.is_empty()
+
+  @confirmed.map(unit => unit.stored).min() else panic("there is a state")
+}

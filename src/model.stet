@@ -39,6 +39,11 @@ pub fn Unit.misplaces(self, frame: Frame) -> Bool {
   frame is :block(block) and @position_for(block.counter) is some(at) and at != block.position
 }
 
+pub fn Unit.holds(self, position: Size) -> Bool {
+  slot = position - @stored - 1
+  0 <= slot < @behavior.buffer and ((@held >> slot) & 1) == 1
+}
+
 fn Unit.acknowledge(self) -> Reaction {
   number = @acks_sent +% 1
   Reaction {

@@ -1,0 +1,86 @@
+// The course of one download: what to send next, and when to stop. It does no input or output.
+
+import ./behavior { Behavior }
+import ./belief { Belief }
+import ./model { Ack, Block, Frame, Unit }
+import ./planner
+
+// How many bursts in a row may be answered without another block being stored.
+const max_attempts = 16
+
+// How many times a silent unit is polled again.
+const max_polls = 30
+
+// The block that may be needed next, and a state of the unit that would misplace it.
+pub data Hazard { block: Block, victim: Unit }
+
+pub type Outcome =
+  | complete
+  | unresolved(Hazard)  // the safe blocks were used up, and the other isn't safe
+  | stalled             // the unit replies, but stores nothing
+  | no_reply
+  | unexplained  // no described behavior gives these replies
+
+// Frames to send together, with consecutive serial numbers.
+pub data Burst { first_serial: Int, frames: List<Frame> }
+
+pub type Step = send(Burst) | stop(Outcome)
+
+pub type Transfer {
+  pub readonly known: Belief,
+  pub readonly block_count: Size,
+  pub readonly bursts: Int = 0,
+  pub readonly blocks_sent: Int = 0,
+  pub readonly stored: Size = 0,  // as of the latest step
+  attempts: Int = 0,              // bursts since `stored` last grew
+  polls: Int = 0,                 // polls since the latest burst
+}
+
+pub fn Transfer.new(behaviors: [Behavior], block_count: Size) -> Transfer {
+  Transfer { known: Belief(behaviors), block_count }
+}
+
+// Returns true until a reply has accounted for every block that was sent.
+pub fn Transfer.is_waiting(self) -> Bool { @known.pending.any(frame => frame is :block(_)) }
+
+pub fn Transfer.observe(edit self, serial: u32, ack: Ack) { @known.observe(serial, ack) }
+
+fn why_stuck(known: Belief, position: Size) -> Outcome {
+  for block in planner.numberings(known, position) {
+    for victim in known.possible {
+      if victim.misplaces(:block(block)) { return :unresolved(Hazard { block, victim }) }
+    }
+  }
+
+  :stalled
+}
+
+fn Transfer.send(edit self, proposed: [Frame]) -> Step {
+  first_serial = @known.next_serial()
+  frames = @known.admit_safe(proposed)
+  @blocks_sent += frames.count(frame => frame is :block(_))
+  :send(Burst { first_serial, frames })
+}
+
+// Call this at the start, and then whenever the transfer stops waiting or the wait times out.
+pub fn Transfer.next_step(edit self) -> Step {
+  // With no model left, any block at all would count as safe.
+  if @known.confirmed.is_empty() { return :stop(:unexplained) }
+
+  stored = @known.stored()
+  if stored > @stored { @attempts = 0 }
+  @stored = stored
+  if stored >= @block_count { return :stop(:complete) }
+
+  if @is_waiting() {
+    if @polls >= max_polls { return :stop(:no_reply) }
+    @polls += 1
+    return @send([:poll])
+  }
+
+  if @attempts >= max_attempts { return :stop(why_stuck(@known, stored + 1)) }
+  @attempts += 1
+  @bursts += 1
+  @polls = 0
+  @send(planner.propose(@known, @block_count))
+}

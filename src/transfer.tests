@@ -1,0 +1,82 @@
+import random
+import ./helpers { typical }
+
+data Run { outcome: Outcome, transfer: Transfer, unit: Unit }
+
+// Runs a download to its end, and checks the rules at every frame.
+fn run(
+  truth: Behavior,
+  block_count: Size,
+  loses_frame: fn(Frame) -> Bool,
+  loses_reply: fn() -> Bool,
+) -> Run {
+  var transfer = Transfer(behavior.catalog(), block_count), unit = Unit { behavior: truth }
+  loop {
+    burst = match transfer.next_step() {
+      :send(next) => next
+      :stop(outcome) => return Run { outcome, transfer, unit }
+    }
+
+    for offset, frame in burst.frames {
+      expect not unit.misplaces(frame)
+      if loses_frame(frame) { continue }
+      reaction = unit.hear(frame)
+      unit = reaction.unit
+      if reaction.ack is some(ack) and not loses_reply() {
+        transfer.observe(u32(burst.first_serial + offset), ack)
+      }
+    }
+
+    expect transfer.known.possible.has(unit)
+  }
+}
+
+fn run_cleanly(truth: Behavior, block_count: Size) -> Run {
+  run(truth, block_count, _ => false, () => false)
+}
+
+test "a short image reaches any unit" (truth: Behavior) {
+  block_count = each(1, 2, 20)
+  ended = run_cleanly(truth, block_count)
+  expect ended.outcome == :complete and ended.unit.stored == block_count
+}
+
+test "over a lossy link, only a quiet unit that wraps to one can be left unfinished" (
+  truth: Behavior,
+  seed: u32,
+) {
+  var frame_luck = random.new(seed), reply_luck = random.new(seed + u64(1))
+  ended = run(truth, 270, _ => frame_luck.below(4) == 0, () => reply_luck.below(4) == 0)
+  if ended.outcome is :unresolved(_) {
+    expect not truth.acks_discards and truth.rollover == :one and ended.unit.stored == 255
+  } else {
+    expect ended.outcome == :complete and ended.unit.stored == 270
+  }
+}
+
+test "when every reply is lost, nothing is crossed out" {
+  ended = run(typical, 10, _ => false, () => true)
+  expect ended.outcome == :no_reply and ended.transfer.known.behaviors().size == 256
+}
+
+test "when every block is lost, the download stalls" {
+  expect run(typical, 10, frame => frame is :block(_), () => false).outcome == :stalled
+}
+
+test "ignoring counter 0 looks the same as losing it, so counter 1 isn't risked" {
+  quiet = Behavior { ..typical, acks_discards: false }
+  ignores = run_cleanly(Behavior { ..quiet, rollover: :one }, 300)
+  loses = run(quiet, 300, frame => frame is :block(block) and block.counter == 0, () => false)
+  expect ignores.outcome == loses.outcome and ignores.transfer.known == loses.transfer.known
+
+  :unresolved(hazard) = ignores.outcome else panic("it should be unresolved")
+  expect hazard.block == Block { position: 256, counter: 1 }
+  expect hazard.victim.position_for(1) == 257
+}
+
+test "a reply that no behavior explains stops the download" {
+  var transfer = Transfer(behavior.catalog(), 10)
+  _ = transfer.next_step()
+  transfer.observe(1, Ack { number: 1, counter: 10 })
+  expect transfer.next_step() == :stop(:unexplained)
+}
