@@ -25,7 +25,7 @@ pub fn Belief.next_serial(self) -> Int { @answered + @pending.size + 1 }
 
 // Silence proves nothing: the frame may have been lost, or heard and its reply lost.
 fn after_silence(units: Set<Unit>, frame: Frame) -> Set<Unit> {
-  var next = units
+  var next = copy units
   for unit in units { next.add(unit.hear(frame).unit) }
   next
 }

@@ -16,3 +16,10 @@ pub fn from_bytes(take bytes: List<u8>) -> Image? {
 }
 
 pub fn Image.block_count(self) -> Int { @bytes.size.ceil_div(block_size) }
+
+// The first block is at position 1, and the last may be short.
+pub fn Image.block(self, position: Size) -> [u8] {
+  require 1 <= position <= @block_count()
+
+  @bytes[(position - 1) * block_size..].first_items(block_size)
+}

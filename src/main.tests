@@ -1,5 +1,7 @@
 // These tests run the real main on a simulated network and clock.
+import random
 import server/scenarios { checkpoint, run_command, send_sigterm, udp_connect_to, wait, write_bytes }
+import /demo/radio { Habits, Radio, hello }
 
 with scenarios
 
@@ -12,10 +14,6 @@ fn with_server(firmware: [u8], scenario: fn()) {
     files: [("image.bin", firmware)],
     scenario,
   )
-}
-
-fn hello() -> List<u8> {
-  List.filled_by(25, i => u8(if i == 0 { 1 } else { 0 }))
 }
 
 fn packet(kind: u8, token: [u8], rest: [u8]) -> List<u8> { concat([[kind], token, rest]) }
@@ -36,6 +34,33 @@ fn get_offer(unit: Str) -> List<u8> {
 }
 
 fn get_token(unit: Str) -> List<u8> { copy get_offer(unit)[1..17] }
+
+const typical = Habits { buffer: 4, ack_every: 2, is_quiet: false, wraps_to: 0 }
+
+// No two blocks are alike, and the last is short.
+fn firmware_of(block_count: Int) -> List<u8> {
+  var rng = random.new(1)
+  List.filled_by(block_count * 512 - 100, _ => u8(rng.below(256)))
+}
+
+// Plays a unit until the server ends the download. `link` turns each datagram from the server into
+// those that the unit hears.
+fn download_over(unit: Str, habits: Habits, link: fn([u8]) -> List<List<u8>>) -> Radio {
+  var device = radio.take_offer(habits, get_offer(unit)) else panic("that isn't an offer")
+  var outbox = Deque<List<u8>>()
+  outbox.push_back(device.accept())
+  while device.end_code is none {
+    incoming = send(unit, outbox.pop_front() else [], limit: 2s)
+    if incoming.is_empty() { break }
+    for datagram in link(incoming) {
+      if device.hear(datagram) is some(reply) { outbox.push_back(reply) }
+    }
+  }
+
+  device
+}
+
+fn download(unit: Str, habits: Habits) -> Radio { download_over(unit, habits, bytes => [bytes]) }
 
 test "an offer has the image's size and checksum, and is no larger than the hello" {
   with_server("123456789", () => {
@@ -94,5 +119,58 @@ test "a missing or empty image is refused" {
   scenarios.run(main, autostart: false, files: [("empty", "")], () => {
     refusal = run_command("--listen 127.0.0.1:8090 --image {each("missing", "empty")}")
     expect refusal.exit_code == 2 and refusal.stdout == ""
+  })
+}
+
+test "a download's packets are as PROTOCOL.md has them" {
+  with_server("firmware", () => {
+    token = get_token("unit")
+    expect send("unit", packet(3, token, []))
+      == packet(4, token, concat([[0, 0, 0, 1, 1], "firmware"]))
+    expect send("unit", []) == packet(5, token, [0, 0, 0, 2])
+    expect send("unit", packet(6, token, [0, 0, 0, 2, 1, 1])) == packet(7, token, [0])
+  })
+}
+
+test "a reply counts however late it is, but only if it's well formed and has the token" {
+  with_server("firmware", () => {
+    token = get_token("unit")
+    _ = send("unit", packet(3, token, []))
+    _ = send("unit", [])
+    ack = packet(6, token, [0, 0, 0, 2, 1, 1])
+    forged = packet(6, get_token("stranger"), ack[17..])
+    expect send("unit", forged, limit: 2s) == packet(5, token, [0, 0, 0, 3])
+    expect send("unit", ack[..22], limit: 2s) == packet(5, token, [0, 0, 0, 4])
+    expect send("unit", ack + [0], limit: 2s) == packet(5, token, [0, 0, 0, 5])
+    expect send("unit", ack) == packet(7, token, [0])
+  })
+}
+
+test "different units download at the same time" {
+  firmware = firmware_of(260)
+  fleet = [
+    typical,
+    Habits { buffer: 1, ack_every: 5, is_quiet: false, wraps_to: 1 },
+    Habits { buffer: 7, ack_every: 8, is_quiet: true, wraps_to: 0 },
+  ]
+
+  with_server(firmware, () => {
+    for device in tasks.map_index(fleet.size, i => download("unit-{i}", fleet[i])) {
+      expect device.end_code == 0 and device.flash == firmware and device.has_image()
+    }
+  })
+}
+
+test "the image survives frames that are lost, or repeated a whole lap of the counter later" {
+  firmware = firmware_of(520)
+  with_server(firmware, () => {
+    var rng = random.new(7), past = List<List<u8>>()
+    device = download_over("unit", Habits { ..typical, wraps_to: each(0, 1) }, bytes => {
+      past.push(bytes)
+      echo = past[rng.below(past.size)]
+      if rng.below(10) == 0 { [echo] } else { [bytes, echo] }
+    })
+
+    expect device.flash == firmware
   })
 }

@@ -2,7 +2,9 @@
 
 import net
 import tasks
+import ./behavior
 import ./image { Image }
+import ./transfer { Burst, Outcome, Transfer }
 import ./wire
 
 // How many timeouts a unit has in which to accept an offer.
@@ -36,6 +38,34 @@ fn Session.offer(self, settings: Settings) -> Bool {
   })
 }
 
+fn Session.send_burst(self, burst: Burst, firmware: Image) {
+  for offset, frame in burst.frames {
+    @send(wire.frame_packet(@token, u32(burst.first_serial + offset), frame, firmware))
+  }
+}
+
+fn Session.collect_replies(self, edit download: Transfer, timeout: Duration) {
+  tasks.limit_waits(timeout, () => {
+    while download.is_waiting() and @receive() is some(bytes) {
+      if wire.parse_ack(bytes, @token) is some((serial, ack)) { download.observe(serial, ack) }
+    }
+  })
+}
+
+// Returns none if the server is shutting down.
+fn Session.deliver(self, edit download: Transfer, settings: Settings) -> Outcome? {
+  while not tasks.is_canceled() {
+    match download.next_step() {
+      :send(burst) => @send_burst(burst, settings.firmware)
+      :stop(outcome) => return outcome
+    }
+
+    @collect_replies(edit download, settings.timeout)
+  }
+
+  none
+}
+
 // Answers a HELLO. `name` stands for the unit in the output.
 pub fn run(unit: net.Peer, name: Str, settings: Settings) {
   // If there's no socket to spare, the unit will say HELLO again.
@@ -43,4 +73,8 @@ pub fn run(unit: net.Peer, name: Str, settings: Settings) {
   session = Session { socket, unit, token: Random.bytes(wire.token_size) }
   if not session.offer(settings) { return }
   Console.print("{name} started: {settings.firmware.block_count().with_noun("block", "blocks")}")
+
+  var download = Transfer(behavior.catalog(), settings.firmware.block_count())
+  outcome = session.deliver(edit download, settings) else return
+  session.send(wire.end_packet(session.token, outcome))
 }

@@ -1,6 +1,8 @@
 // The packets of PROTOCOL.md, as bytes.
 
 import ./image { Image }
+import ./model { Ack, Frame }
+import ./transfer { Outcome }
 
 pub const token_size = 16
 
@@ -11,6 +13,18 @@ table Kind | code: u8 {
   hello    | 1
   offer    | 2
   accept   | 3
+  block    | 4
+  poll     | 5
+  ack      | 6
+  end      | 7
+}
+
+table end_code(outcome: Outcome) -> u8 {
+  :complete      => 0
+  :unresolved(_) => 1
+  :stalled       => 2
+  :no_reply      => 3
+  :unexplained   => 4
 }
 
 fn header(kind: Kind, token: [u8]) -> List<u8> {
@@ -30,4 +44,26 @@ pub fn offer_packet(token: [u8], firmware: Image) -> List<u8> {
   bytes.put_be32(u32(firmware.bytes.size))
   bytes.put_be32(firmware.checksum)
   bytes
+}
+
+pub fn frame_packet(token: [u8], serial: u32, frame: Frame, firmware: Image) -> List<u8> {
+  var bytes = header(if frame is :poll { :poll } else { :block }, token)
+  bytes.put_be32(serial)
+  if frame is :block(block) {
+    bytes.push(block.counter)
+    bytes.extend(firmware.block(block.position))
+  }
+
+  bytes
+}
+
+// Returns the serial number of the frame that was answered, and the answer.
+pub fn parse_ack(bytes: [u8], token: [u8]) -> (u32, Ack)? {
+  body = try bytes.strip_prefix(header(:ack, token))
+  [_, _, _, _, number, counter] = body else return none
+  (try body.be32(0), Ack { number, counter })
+}
+
+pub fn end_packet(token: [u8], outcome: Outcome) -> List<u8> {
+  header(:end, token) + [end_code(outcome)]
 }
