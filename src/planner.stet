@@ -1,11 +1,15 @@
 // Chooses the frames of the next burst. These are only proposals: a Belief decides which are safe.
 
 import ./belief { Belief }
-import ./model { Block, Frame }
+import ./model { Ack, Block, Frame, Unit }
 
 // Returns how many blocks every remaining model has room for, so that losing one wastes no other.
 pub fn window(known: Belief) -> Int {
   known.confirmed.map(unit => unit.behavior.buffer).min() else panic("some behavior remains")
+}
+
+fn largest_buffer(known: Belief) -> Int {
+  known.confirmed.map(unit => unit.behavior.buffer).max() else panic("some behavior remains")
 }
 
 // Returns the block at `position` under each counter that a remaining model expects for it.
@@ -14,18 +18,108 @@ pub fn numberings(known: Belief, position: Size) -> List<Block> {
   counters.map(counter => Block { position, counter })
 }
 
+fn frames_for(known: Belief, position: Size) -> List<Frame> {
+  numberings(known, position).map(block => Frame.block(block))
+}
+
 // A block that may be waiting in the buffer isn't sent again until a reply shows that it's missing.
 fn burst_through(known: Belief, last: Int) -> List<Frame> {
   var frames = List<Frame>()
   for position in known.stored() + 1..=last {
     if known.confirmed.any(unit => unit.holds(position)) { continue }
-    for block in numberings(known, position) { frames.push(:block(block)) }
+    frames.extend(frames_for(known, position))
   }
 
   frames.push(:poll)
   frames
 }
 
-pub fn propose(known: Belief, block_count: Size) -> List<Frame> {
+fn steady_burst(known: Belief, block_count: Size) -> List<Frame> {
   burst_through(known, min(known.stored() + window(known), block_count))
+}
+
+type Probe =
+  | early(Int)  // the block this far ahead goes first, and only a buffer of that size can hold it
+  | repeat      // a stored block goes again, and every unit discards it
+
+fn Probe.burst(self, known: Belief, block_count: Size) -> List<Frame> {
+  stored = known.stored()
+  match self {
+    :early(depth) => frames_for(known, stored + depth) + burst_through(known, stored + depth - 1)
+    :repeat => frames_for(known, stored) + steady_burst(known, block_count)
+  }
+}
+
+// Returns the probes on which the remaining models disagree. One goes no further than twice the
+// window, which limits the airtime that a loss can waste.
+fn open_probes(known: Belief, block_count: Size) -> List<Probe> {
+  smallest = window(known)
+  largest = largest_buffer(known)
+  deepest = min(min(2 * smallest, largest), block_count - known.stored())
+  var probes = List<Probe>()
+  for depth in smallest + 1..=deepest { probes.push(:early(depth)) }
+
+  // While the buffer is in doubt, an early block may yet show this habit.
+  discard_habits = Set.of(known.confirmed.map(unit => unit.behavior.acks_discards))
+  if smallest == largest and discard_habits.size > 1 and known.stored() > 0 { probes.push(:repeat) }
+  probes
+}
+
+data Reply { serial: u32, ack: Ack }
+
+// Returns what a unit in this state would reply if nothing were lost.
+fn predict_replies(start: Unit, first_serial: Int, frames: [Frame]) -> List<Reply> {
+  var unit = start, replies = List<Reply>()
+  for offset, frame in frames {
+    reaction = unit.hear(frame)
+    unit = reaction.unit
+    if reaction.ack is some(ack) {
+      replies.push(Reply { serial: u32(first_serial + offset), ack })
+    }
+  }
+
+  replies
+}
+
+// Rehearses a burst against each state that the unit could be in, and adds up how many behaviors
+// would remain. So the lower the result, the more the burst can be expected to teach.
+fn total_survivors(known: Belief, proposed: [Frame]) -> Int {
+  var sent = copy known
+  frames = sent.admit_safe(proposed)
+
+  var predictions = Map<List<Reply>, Int>()
+  for unit in known.possible {
+    predictions.increment(predict_replies(unit, known.next_serial(), frames))
+  }
+
+  var total = 0
+  for replies, state_count in predictions {
+    var answered = copy sent
+    for reply in replies { answered.observe(reply.serial, reply.ack) }
+    total += state_count * answered.behaviors().size
+  }
+
+  total
+}
+
+pub type Planner { tried: Set<Probe> }
+
+pub fn Planner.new() -> Planner { Planner { tried: Set() } }
+
+// Returns the most informative probe that hasn't been tried lately, or else the next blocks.
+pub fn Planner.propose(
+  edit self,
+  known: Belief,
+  block_count: Size,
+  burst_number: Int,
+) -> List<Frame> {
+  // A probe that taught nothing was either lost or quietly discarded. It's worth another try, but
+  // less and less often.
+  if burst_number.is_power_of_two() { @tried.clear() }
+
+  probes = open_probes(known, block_count).filter(probe => not @tried.has(probe))
+  best = probes.min_by(probe => total_survivors(known, probe.burst(known, block_count)))
+    else return steady_burst(known, block_count)
+  @tried.add(best)
+  best.burst(known, block_count)
 }

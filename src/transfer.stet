@@ -3,7 +3,7 @@
 import ./behavior { Behavior }
 import ./belief { Belief }
 import ./model { Ack, Block, Frame, Unit }
-import ./planner
+import ./planner { Planner }
 
 // How many bursts in a row may be answered without another block being stored.
 const max_attempts = 16
@@ -32,12 +32,13 @@ pub type Transfer {
   pub readonly bursts: Int = 0,
   pub readonly blocks_sent: Int = 0,
   pub readonly stored: Size = 0,  // as of the latest step
-  attempts: Int = 0,              // bursts since `stored` last grew
-  polls: Int = 0,                 // polls since the latest burst
+  plan: Planner,
+  attempts: Int = 0,  // bursts since `stored` last grew
+  polls: Int = 0,     // polls since the latest burst
 }
 
 pub fn Transfer.new(behaviors: [Behavior], block_count: Size) -> Transfer {
-  Transfer { known: Belief(behaviors), block_count }
+  Transfer { known: Belief(behaviors), block_count, plan: Planner() }
 }
 
 // Returns true until a reply has accounted for every block that was sent.
@@ -82,5 +83,5 @@ pub fn Transfer.next_step(edit self) -> Step {
   @attempts += 1
   @bursts += 1
   @polls = 0
-  @send(planner.propose(@known, @block_count))
+  @send(@plan.propose(@known, @block_count, @bursts))
 }

@@ -80,3 +80,22 @@ test "a reply that no behavior explains stops the download" {
   transfer.observe(1, Ack { number: 1, counter: 10 })
   expect transfer.next_step() == :stop(:unexplained)
 }
+
+test "probes find every buffer, and identify every unit that acknowledges discards" {
+  for truth in behavior.catalog().filter(candidate => candidate.rollover == :zero) {
+    known = run_cleanly(truth, 50).transfer.known
+    expect planner.window(known) == truth.buffer
+    expect known.behaviors().all(left => left.ack_interval == truth.ack_interval)
+    if truth.acks_discards {
+      expect known.behaviors() == Set.of([truth, Behavior { ..truth, rollover: :one }])
+    }
+  }
+}
+
+test "a download reaches the pace that the buffer allows, and wastes few blocks on probes" (
+  truth: Behavior,
+) {
+  transfer = run_cleanly(truth, 240).transfer
+  expect transfer.bursts <= 240 / truth.buffer + 3
+  expect transfer.blocks_sent <= 240 + if truth.acks_discards { 3 } else { 20 }
+}
