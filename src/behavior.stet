@@ -3,9 +3,12 @@
 // The counter is one byte, and starts at 1. This is what follows 255.
 pub type Rollover = zero | one
 
+// The first block that the two rollovers number differently.
+pub const rollover_position = 256
+
 // Returns the counter that stands for the block at `position`. The first block is at 1.
 pub fn Rollover.counter_for(self, position: Size) -> u8 {
-  if position <= 255 { return u8(position) }
+  if position < rollover_position { return u8(position) }
   match self {
     :zero => u8(position % 256)
     :one => u8((position - 1) % 255 + 1)

@@ -1,7 +1,11 @@
 // Chooses the frames of the next burst. These are only proposals: a Belief decides which are safe.
 
+import ./behavior { rollover_position }
 import ./belief { Belief }
 import ./model { Ack, Block, Frame, Unit }
+
+// The chance to send the rollover probe passes with its burst, so it's sent several times over.
+const rollover_probe_copies = 3
 
 // Returns how many blocks every remaining model has room for, so that losing one wastes no other.
 pub fn window(known: Belief) -> Int {
@@ -34,8 +38,30 @@ fn burst_through(known: Belief, last: Int) -> List<Frame> {
   frames
 }
 
+// A quiet unit that wraps to one can only show it by taking block 256 under counter 1, which one
+// that wraps to zero would take for block 257. So that's safe at just one point: when the buffer
+// reaches block 256 and no further. Returns how many blocks are stored then, if the probe is called
+// for.
+fn rollover_probe_point(known: Belief, block_count: Size) -> Int? {
+  is_needed = block_count >= rollover_position
+    and numberings(known, rollover_position).size > 1
+    and known.confirmed.any(unit => not unit.behavior.acks_discards)
+  buffer = window(known)
+  if is_needed and buffer == largest_buffer(known) { rollover_position - buffer } else { none }
+}
+
+// Sends the next window of blocks, but doesn't run past the rollover probe's point.
 fn steady_burst(known: Belief, block_count: Size) -> List<Frame> {
-  burst_through(known, min(known.stored() + window(known), block_count))
+  stored = known.stored()
+  last = min(stored + window(known), block_count)
+  match rollover_probe_point(known, block_count) {
+    some(point) if stored < point => burst_through(known, min(last, point))
+    some(point) if stored == point => {
+      probe = Frame.block(Block { position: rollover_position, counter: 1 })
+      List.filled(rollover_probe_copies, probe) + burst_through(known, last)
+    }
+    else => burst_through(known, last)
+  }
 }
 
 type Probe =

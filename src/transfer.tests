@@ -1,4 +1,5 @@
 import random
+import ./behavior { Rollover }
 import ./helpers { typical }
 
 data Run { outcome: Outcome, transfer: Transfer, unit: Unit }
@@ -98,4 +99,29 @@ test "a download reaches the pace that the buffer allows, and wastes few blocks 
   transfer = run_cleanly(truth, 240).transfer
   expect transfer.bursts <= 240 / truth.buffer + 3
   expect transfer.blocks_sent <= 240 + if truth.acks_discards { 3 } else { 20 }
+}
+
+test "every unit gets past the rollover, but for the quiet ones that can't be told apart safely" {
+  for truth in behavior.catalog() {
+    ended = run_cleanly(truth, 260)
+    if truth.rollover == :one and not truth.acks_discards and truth.buffer < 8 {
+      expect ended.outcome is :unresolved(_) and ended.unit.stored == 255
+    } else {
+      expect ended.outcome == :complete and ended.unit.stored == 260
+      expect ended.transfer.known.behaviors().all(left => left.rollover == truth.rollover)
+    }
+  }
+}
+
+test "an image may end on either side of a rollover" {
+  truth = Behavior {
+    ..typical,
+    buffer: 8,
+    acks_discards: each(true, false),
+    rollover: each(Rollover.all),
+  }
+
+  block_count = each(255, 256, 257, 510, 511, 512)
+  ended = run_cleanly(truth, block_count)
+  expect ended.outcome == :complete and ended.unit.stored == block_count
 }
