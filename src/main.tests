@@ -62,6 +62,12 @@ fn download_over(unit: Str, habits: Habits, link: fn([u8]) -> List<List<u8>>) ->
 
 fn download(unit: Str, habits: Habits) -> Radio { download_over(unit, habits, bytes => [bytes]) }
 
+// Returns the lines that the server has printed, without the unit's address.
+fn news(since: scenarios.Checkpoint) -> List<Text> {
+  output = since.output()
+  output.lines().map(line => "{line.cut(' ').1 else ""}")
+}
+
 test "an offer has the image's size and checksum, and is no larger than the hello" {
   with_server("123456789", () => {
     offer = get_offer("unit")
@@ -172,5 +178,62 @@ test "the image survives frames that are lost, or repeated a whole lap of the co
     })
 
     expect device.flash == firmware
+  })
+}
+
+test "the server reports its pace as it learns, and then what the unit must be" {
+  with_server(firmware_of(260), () => {
+    since = checkpoint()
+    _ = download("unit", Habits { ..typical, wraps_to: 1 })
+    expect news(since) == [
+      "started: 260 blocks",
+      "at block 2: 56 behaviors left, sending 2 at a time",
+      "at block 6: 20 behaviors left, sending 4 at a time",
+      "at block 12: 6 behaviors left, sending 4 at a time",
+      "at block 16: 2 behaviors left, sending 4 at a time",
+      "at block 255: 1 behavior left, sending 4 at a time",
+      "complete: 260 blocks in 66 bursts, with 3 sent again",
+      "must be: buffer 4, acknowledges every 2, discards openly, wraps to one",
+    ]
+  })
+}
+
+test "with no safe step left, the server stops and names the difference" {
+  firmware = firmware_of(260)
+  with_server(firmware, () => {
+    since = checkpoint()
+    device = download("unit", Habits { ..typical, buffer: 7, is_quiet: true, wraps_to: 1 })
+    expect device.end_code == 1 and device.flash == firmware[..255 * 512]
+    expect news(since).last_items(2) == [
+      "stopped after 255 of 260 blocks: the counter rollover is unresolved. Block 256 wasn't stored "
+        + "under its safe counter, and under counter 1 a unit that wraps to zero would store it as "
+        + "block 257",
+      "is one of 8: buffer 7 or 8, acknowledges every 2, discards openly or quietly, "
+        + "wraps to one or zero",
+    ]
+  })
+}
+
+test "a unit that falls silent is given up on, with nothing crossed out" {
+  with_server("firmware", () => {
+    since = checkpoint()
+    _ = send("unit", packet(3, get_token("unit"), []))
+    wait(32s)
+    expect news(since)[1] == "stopped after 0 of 1 block: the unit doesn't reply"
+    expect news(since)[2].starts_with("is one of 256: ")
+  })
+}
+
+test "a unit that fits no description is sent nothing more" {
+  with_server("firmware", () => {
+    since = checkpoint()
+    token = get_token("unit")
+    _ = send("unit", packet(3, token, []))
+    _ = send("unit", [])
+    expect send("unit", packet(6, token, [0, 0, 0, 2, 1, 77])) == packet(7, token, [4])
+    expect news(since)[1..] == [
+      "stopped after 0 of 1 block: no described behavior explains the replies",
+      "is none of the described units",
+    ]
   })
 }

@@ -4,6 +4,7 @@ import net
 import tasks
 import ./behavior
 import ./image { Image }
+import ./report
 import ./transfer { Burst, Outcome, Transfer }
 import ./wire
 
@@ -12,7 +13,9 @@ const offer_lifetime = 5
 
 pub data Settings { host: Host, firmware: Image, timeout: Duration }
 
-type Session { socket: net.Socket, unit: net.Peer, token: List<u8> }
+type Session { socket: net.Socket, unit: net.Peer, name: Text, token: List<u8> }
+
+fn Session.print(self, news: Str) { Console.print("{@name} {news}") }
 
 // A datagram that can't be sent is one more that the link has lost.
 fn Session.send(self, bytes: [u8]) { _ = Udp.reply(@socket, @unit, bytes) }
@@ -54,6 +57,7 @@ fn Session.collect_replies(self, edit download: Transfer, timeout: Duration) {
 
 // Returns none if the server is shutting down.
 fn Session.deliver(self, edit download: Transfer, settings: Settings) -> Outcome? {
+  var behaviors_left = download.known.behaviors().size
   while not tasks.is_canceled() {
     match download.next_step() {
       :send(burst) => @send_burst(burst, settings.firmware)
@@ -61,6 +65,9 @@ fn Session.deliver(self, edit download: Transfer, settings: Settings) -> Outcome
     }
 
     @collect_replies(edit download, settings.timeout)
+    now_left = download.known.behaviors().size
+    if now_left < behaviors_left and report.progress(download) is some(news) { @print(news) }
+    behaviors_left = now_left
   }
 
   none
@@ -70,11 +77,13 @@ fn Session.deliver(self, edit download: Transfer, settings: Settings) -> Outcome
 pub fn run(unit: net.Peer, name: Str, settings: Settings) {
   // If there's no socket to spare, the unit will say HELLO again.
   socket = net.listen_udp(settings.host, 0) catch e { return Log.line("can't serve {name}: {e}") }
-  session = Session { socket, unit, token: Random.bytes(wire.token_size) }
+  session = Session { socket, unit, name, token: Random.bytes(wire.token_size) }
   if not session.offer(settings) { return }
-  Console.print("{name} started: {settings.firmware.block_count().with_noun("block", "blocks")}")
+  session.print("started: {settings.firmware.block_count().with_noun("block", "blocks")}")
 
   var download = Transfer(behavior.catalog(), settings.firmware.block_count())
   outcome = session.deliver(edit download, settings) else return
   session.send(wire.end_packet(session.token, outcome))
+  session.print(report.ending(download, outcome))
+  session.print(report.verdict(download.known.behaviors()))
 }

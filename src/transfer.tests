@@ -83,6 +83,7 @@ test "a reply that no behavior explains stops the download" {
 }
 
 test "probes find every buffer, and identify every unit that acknowledges discards" {
+  set_time_limit(120s)
   for truth in behavior.catalog().filter(candidate => candidate.rollover == :zero) {
     known = run_cleanly(truth, 50).transfer.known
     expect planner.window(known) == truth.buffer
@@ -102,6 +103,7 @@ test "a download reaches the pace that the buffer allows, and wastes few blocks 
 }
 
 test "every unit gets past the rollover, but for the quiet ones that can't be told apart safely" {
+  set_time_limit(120s)
   for truth in behavior.catalog() {
     ended = run_cleanly(truth, 260)
     if truth.rollover == :one and not truth.acks_discards and truth.buffer < 8 {

@@ -1,0 +1,71 @@
+// What the operator is told about a download.
+
+import ./behavior { Behavior }
+import ./planner
+import ./transfer { Hazard, Outcome, Transfer }
+
+table Detail   | title: Str {
+  buffer       | "buffer"
+  ack_interval | "acknowledges every"
+  discards     | "discards"
+  rollover     | "wraps to"
+}
+
+fn Detail.value_in(self, candidate: Behavior) -> Text {
+  match self {
+    :buffer => "{candidate.buffer}"
+    :ack_interval => "{candidate.ack_interval}"
+    :discards => if candidate.acks_discards { "openly" } else { "quietly" }
+    :rollover => candidate.rollover.name
+  }
+}
+
+// Lists every value that some remaining behavior has, so a lone value is a certain one.
+fn describe(behaviors: Set<Behavior>) -> Text {
+  Detail.all
+    .map(detail => {
+      values = Set.of(behaviors.map(candidate => detail.value_in(candidate))).keys().sorted()
+      "{detail.title} {values.join(" or ")}"
+    })
+    .join(", ")
+}
+
+// Only the rollover decides where a block goes, so that's always the difference behind a hazard.
+fn explain(hazard: Hazard) -> Text {
+  Hazard { block, victim } = hazard
+  mistaken_for = victim.position_for(block.counter) else panic("the victim takes the block")
+  "the counter rollover is unresolved. Block {block.position} wasn't stored under its safe counter, "
+    + "and under counter {block.counter} a unit that wraps to {victim.behavior.rollover.name} "
+    + "would store it as block {mistaken_for}"
+}
+
+// Returns none once no behavior is left.
+pub fn progress(download: Transfer) -> Text? {
+  known = download.known
+  if known.confirmed.is_empty() { return none }
+  "at block {known.stored()}: {known.behaviors().size.with_noun("behavior", "behaviors")} left, "
+    + "sending {planner.window(known)} at a time"
+}
+
+pub fn ending(download: Transfer, outcome: Outcome) -> Text {
+  blocks = download.block_count.with_noun("block", "blocks")
+  stopped = "stopped after {download.stored} of {blocks}"
+  match outcome {
+    :complete => {
+      bursts = download.bursts.with_noun("burst", "bursts")
+      "complete: {blocks} in {bursts}, with {download.blocks_sent - download.block_count} sent again"
+    }
+    :unresolved(hazard) => "{stopped}: {explain(hazard)}"
+    :stalled => "{stopped}: the unit replies, but stores nothing more"
+    :no_reply => "{stopped}: the unit doesn't reply"
+    :unexplained => "{stopped}: no described behavior explains the replies"
+  }
+}
+
+pub fn verdict(behaviors: Set<Behavior>) -> Text {
+  match behaviors.size {
+    0 => "is none of the described units"
+    1 => "must be: {describe(behaviors)}"
+    else => "is one of {behaviors.size}: {describe(behaviors)}"
+  }
+}
