@@ -6,6 +6,7 @@ import net
 import serving
 import tasks
 import server/rate
+import ./behavior { Rollover }
 import ./image
 import ./session { Settings }
 import ./wire
@@ -16,11 +17,14 @@ const hellos = rate.Rate { name: "hellos", n: 20, per: 1s, burst: 200 }
 type Timeout = Duration where it >= 1ms, "must be at least 1ms"
 
 // Sends a firmware image to radio units, and reports how each one behaves.
-data Options is cli.Cli {
+data Options {
   listen: net.Address,    // where units say HELLO
   image: cli.File,        // the firmware to send
   timeout: Timeout = 1s,  // how long to wait for a reply
+  rollover: Rollover?,    // what every unit's counter wraps to, if you know
 }
+
+Options is cli.Cli { rollover as "--rollover" }
 
 fn next_hello(socket: net.Socket) -> tasks.Next<net.Peer> {
   var bytes = List<u8>()
@@ -53,7 +57,9 @@ fn main() -> u8 {
   }
 
   firmware = image.from_bytes(bytes) else return io.report(2, "bootserver: the image is empty")
-  settings = Settings { host: options.listen.host, firmware, timeout: options.timeout }
+  behaviors = behavior.catalog()
+    .filter(candidate => options.rollover is none or options.rollover == candidate.rollover)
+  settings = Settings { host: options.listen.host, firmware, behaviors, timeout: options.timeout }
 
   _serving = serving.begin()
   socket = net.listen_udp(options.listen.host, options.listen.port) catch e {

@@ -1,6 +1,8 @@
 // These tests run the real main on a simulated network and clock.
 import random
-import server/scenarios { checkpoint, run_command, send_sigterm, udp_connect_to, wait, write_bytes }
+import server/scenarios {
+  checkpoint, run_command, send_sigterm, start, udp_connect_to, wait, write_bytes,
+}
 import /demo/radio { Habits, Radio, hello }
 
 with scenarios
@@ -235,5 +237,14 @@ test "a unit that fits no description is sent nothing more" {
       "stopped after 0 of 1 block: no described behavior explains the replies",
       "is none of the described units",
     ]
+  })
+}
+
+test "an operator who knows the rollover can finish a unit that won't show it" {
+  firmware = firmware_of(260)
+  with_server(firmware, () => {
+    start(["--listen", "127.0.0.1:8090", "--image", "image.bin", "--rollover", "one"])
+    device = download("unit", Habits { ..typical, is_quiet: true, wraps_to: 1 })
+    expect device.end_code == 0 and device.flash == firmware
   })
 }

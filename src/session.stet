@@ -2,7 +2,7 @@
 
 import net
 import tasks
-import ./behavior
+import ./behavior { Behavior }
 import ./image { Image }
 import ./report
 import ./transfer { Burst, Outcome, Transfer }
@@ -11,7 +11,7 @@ import ./wire
 // How many timeouts a unit has in which to accept an offer.
 const offer_lifetime = 5
 
-pub data Settings { host: Host, firmware: Image, timeout: Duration }
+pub data Settings { host: Host, firmware: Image, behaviors: List<Behavior>, timeout: Duration }
 
 type Session { socket: net.Socket, unit: net.Peer, name: Text, token: List<u8> }
 
@@ -81,7 +81,7 @@ pub fn run(unit: net.Peer, name: Str, settings: Settings) {
   if not session.offer(settings) { return }
   session.print("started: {settings.firmware.block_count().with_noun("block", "blocks")}")
 
-  var download = Transfer(behavior.catalog(), settings.firmware.block_count())
+  var download = Transfer(settings.behaviors, settings.firmware.block_count())
   outcome = session.deliver(edit download, settings) else return
   session.send(wire.end_packet(session.token, outcome))
   session.print(report.ending(download, outcome))

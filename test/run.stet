@@ -1,0 +1,68 @@
+// Runs the built server on real sockets: a mixed fleet on lossy links, and the largest image.
+import exec
+import io
+import net
+import random
+import settings
+import tasks
+import /demo/client
+import /demo/radio { Habits }
+
+const max_image_size = 64 * 1024 * 1024
+
+fn save_image(size: Int) -> List<u8> {
+  var rng = random.new(1)
+  firmware = List.filled_by(size, _ => u8(rng.below(256)))
+  io.save("image.bin", firmware)
+  firmware
+}
+
+// Serves image.bin while `work` runs. Returns false if the server refused the image.
+fn with_server<E>(port: net.Port, work: fn() fails E) -> Bool {
+  program = Env.get("PROGRAM") else panic("PROGRAM isn't set")
+  command = exec.any_program(program, [
+    "--listen",
+    "127.0.0.1:{port}",
+    "--image",
+    "image.bin",
+    "--timeout",
+    "300ms",
+  ])
+  :started(server) = exec.start(command, exec.Start { output: :pipe, error: :inherit })
+    else panic("the server didn't start")
+  output = Exec.stream(server, :output)
+  is_listening = output?.next() is not none
+  if is_listening { work() }
+
+  :exited(code) = exec.stop(server, :term, 10s) else panic("the server didn't exit")
+  if code != if is_listening { 0 } else { 2 } { panic("the server exited with {code}") }
+  is_listening
+}
+
+fn check_download(port: net.Port, firmware: [u8], habits: Habits, loss: client.Percent, seed: u64) {
+  device = client.download(port, habits, loss, seed) else panic("{habits} wasn't served")
+  if device.flash != firmware or not device.has_image() { panic("{habits} lacks the image") }
+}
+
+// A quiet unit that wraps to one may rightly be left unfinished, so the fleet has none.
+fn fleet_member(i: Int) -> Habits {
+  (is_quiet, wraps_to) = [(false, u8(0)), (false, u8(1)), (true, u8(0))][i % 3]
+  Habits { buffer: 1 + i % 8, ack_every: 1 + i / 8, is_quiet, wraps_to }
+}
+
+fn main() {
+  port = settings.port("PORT") else panic("PORT isn't set")
+
+  small = save_image(140_000)
+  served_fleet = with_server(port, () => {
+    _ = tasks.map_index(64, i => check_download(port, small, fleet_member(i), 5, u64(i)))
+  })
+
+  largest = save_image(max_image_size)
+  habits = Habits { buffer: 8, ack_every: 8, is_quiet: true, wraps_to: 1 }
+  served_largest = with_server(port, () => check_download(port, largest, habits, 0, 0))
+  if not (served_fleet and served_largest) { panic("an image was refused") }
+
+  _ = save_image(max_image_size + 1)
+  if with_server(port, () => {}) { panic("an image over the limit was accepted") }
+}
