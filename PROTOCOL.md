@@ -30,7 +30,7 @@ The image is cut into blocks of 512 bytes, of which the last may be shorter. A b
 | Acknowledgment interval | 1 to 8 blocks | It sends an ACK when the number of blocks stored reaches or passes a multiple of this. |
 | Discards | acknowledged or quiet | Whether it also sends an ACK when it discards a block. |
 
-Every unit answers a POLL with an ACK. An ACK has the counter of the last block stored, which is 0 before the first. A unit numbers its ACKs from 1, and that number always wraps from 255 to 0.
+Every unit answers a POLL with an ACK. An ACK has the counter of the last block stored, which is 0 before the first. A unit numbers the ACKs that it sends unasked, from 1, and that number always wraps from 255 to 0. The answer to a POLL repeats the latest number, or has 0 if there's none yet.
 
 ## Ending
 The server sends END once. It may be lost, so a unit goes by the OFFER's size and CRC-32 to tell whether it has the image.

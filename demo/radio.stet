@@ -78,8 +78,10 @@ pub fn Radio.hear(edit self, datagram: [u8]) -> List<u8>? {
   serial = try datagram.be32(17)
   if serial <= @serial { return none }
   @serial = serial
-  if datagram[0] == 4 and not @take_block(try datagram.get(21), datagram[22..]) { return none }
+  if datagram[0] == 4 {
+    if not @take_block(try datagram.get(21), datagram[22..]) { return none }
+    @ack_number +%= 1
+  }
 
-  @ack_number +%= 1
   concat([[6], @token(), serial.be_bytes(), [@ack_number, @counter]])
 }

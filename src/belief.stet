@@ -24,10 +24,11 @@ pub fn Belief.behaviors(self) -> Set<Behavior> { Set.of(@confirmed.map(unit => u
 pub fn Belief.next_serial(self) -> Int { @answered + @pending.size + 1 }
 
 // Silence proves nothing: the frame may have been lost, or heard and its reply lost.
-fn after_silence(units: Set<Unit>, frame: Frame) -> Set<Unit> {
-  var next = copy units
-  for unit in units { next.add(unit.hear(frame).unit) }
-  next
+fn after_silence(take units: Set<Unit>, frame: Frame) -> Set<Unit> {
+  if frame is :poll { return units }  // Answering one changes nothing.
+  successors = units.map(unit => unit.hear(frame).unit)
+  units.extend(successors)
+  units
 }
 
 fn after_silences(units: Set<Unit>, frames: [Frame]) -> Set<Unit> {

@@ -8,7 +8,7 @@ pub data Block { position: Size, counter: u8 }
 pub type Frame = block(Block) | poll
 
 pub data Ack {
-  number: u8,   // a unit numbers its replies, so a gap shows how many were lost
+  number: u8,   // how many it has sent unasked, so a gap shows how many were lost
   counter: u8,  // that of the last block stored
 }
 
@@ -44,13 +44,12 @@ pub fn Unit.holds(self, position: Size) -> Bool {
   0 <= slot < @behavior.buffer and ((@held >> slot) & 1) == 1
 }
 
-fn Unit.acknowledge(self) -> Reaction {
-  number = @acks_sent +% 1
-  Reaction {
-    unit: Unit { ..self, acks_sent: number },
-    ack: Ack { number, counter: @behavior.rollover.counter_for(@stored) },
-  }
+fn Unit.answer(self) -> Reaction {
+  ack = Ack { number: @acks_sent, counter: @behavior.rollover.counter_for(@stored) }
+  Reaction { unit: self, ack }
 }
+
+fn Unit.acknowledge(self) -> Reaction { Unit { ..self, acks_sent: @acks_sent +% 1 }.answer() }
 
 // Fills a slot, and stores every block that no longer has a gap before it.
 fn Unit.with_slot_filled(self, slot: Int) -> Unit {
@@ -64,7 +63,7 @@ fn Unit.with_slot_filled(self, slot: Int) -> Unit {
 }
 
 pub fn Unit.hear(self, frame: Frame) -> Reaction {
-  :block(block) = frame else return @acknowledge()
+  :block(block) = frame else return @answer()
   slot = @slot_for(block.counter) else {
     return if @behavior.acks_discards { @acknowledge() } else { Reaction { unit: self, ack: none } }
   }

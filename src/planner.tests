@@ -27,6 +27,6 @@ test "a known buffer is filled in order" {
 test "only the missing block is sent again" {
   var known = with_buffers([3])
   _ = known.admit_safe(first_burst(known))
-  known.observe(4, Ack { number: 1, counter: 0 })
+  known.observe(4, Ack { number: 0, counter: 0 })
   expect first_burst(known) == [block(1), :poll]
 }

@@ -127,3 +127,12 @@ test "an image may end on either side of a rollover" {
   ended = run_cleanly(truth, block_count)
   expect ended.outcome == :complete and ended.unit.stored == block_count
 }
+
+// Each unanswered poll once multiplied the states, until a slow unit could stall the server.
+test "waiting for a slow unit adds no states to track" {
+  var transfer = Transfer(behavior.catalog(), 10)
+  _ = transfer.next_step()
+  states = transfer.known.possible
+  for _ in 0..max_polls { expect transfer.next_step() is :send(_) }
+  expect transfer.known.possible == states
+}
