@@ -4,7 +4,27 @@
 // crossed out when none of its states is left.
 
 import ./behavior { Behavior }
-import ./model { Ack, Frame, Unit }
+import ./model { Ack, Frame, Reaction, Unit }
+
+// Whether a unit that began in one of `starts` can be in this state after `frames` were sent, if
+// the link may lose any of them.
+pub spec fn is_reachable(unit: Unit, starts: Set<Unit>, frames: [Frame]) -> Bool {
+  last = frames.last() else return starts.has(unit)
+  earlier = frames[..frames.size - 1]
+  is_reachable(unit, starts, earlier) or any before: Unit {
+    is_reachable(before, starts, earlier) and reaction_to(before, last)?.unit == unit
+  }
+}
+
+// Whether the frame at `at` is safe, whichever of those before it are lost.
+pub spec fn is_safe(starts: Set<Unit>, frames: [Frame], at: Int) -> Bool {
+  0 <= at < frames.size and every unit: Unit {
+    if is_reachable(unit, starts, frames[..at]) { not unit.misplaces(frames[at]) }
+  }
+}
+
+// `Unit.hear` for claims, to which it's none if the count of stored blocks would overflow.
+fn reaction_to(unit: Unit, frame: Frame) -> Reaction? { unit.hear(frame) }
 
 pub type Belief {
   pub readonly answered: Size,        // the serial number of the latest frame whose reply came
@@ -12,19 +32,37 @@ pub type Belief {
   pub readonly pending: List<Frame>,  // the frames sent since
   pub readonly possible: Set<Unit>,   // the states that those could have led to
 }
+  // Whichever frames are lost, the unit's state is one that's thought possible.
+  claim every unit: Unit {
+    @possible.has(unit) == is_reachable(unit, @confirmed, @pending)
+  }
 
 pub fn Belief.new(behaviors: [Behavior]) -> Belief {
+  claim every candidate in behaviors { result.confirmed.has(Unit { behavior: candidate }) }
+
   units = Set.of(behaviors.map(candidate => Unit { behavior: candidate }))
   Belief { answered: 0, confirmed: units, pending: [], possible: units }
 }
 
 // Returns the behaviors that haven't been crossed out.
-pub fn Belief.behaviors(self) -> Set<Behavior> { Set.of(@confirmed.map(unit => unit.behavior)) }
+pub fn Belief.behaviors(self) -> Set<Behavior> {
+  claim every candidate: Behavior {
+    result.has(candidate) == any unit in @confirmed { unit.behavior == candidate }
+  }
+
+  Set.of(@confirmed.map(unit => unit.behavior))
+}
 
 pub fn Belief.next_serial(self) -> Int { @answered + @pending.size + 1 }
 
 // Silence proves nothing: the frame may have been lost, or heard and its reply lost.
 fn after_silence(take units: Set<Unit>, frame: Frame) -> Set<Unit> {
+  claim every unit: Unit {
+    result.has(unit)
+      == ((old units).has(unit)
+        or any before in old units { reaction_to(before, frame)?.unit == unit })
+  }
+
   if frame is :poll { return units }  // Answering one changes nothing.
   successors = units.map(unit => unit.hear(frame).unit)
   units.extend(successors)
@@ -32,23 +70,33 @@ fn after_silence(take units: Set<Unit>, frame: Frame) -> Set<Unit> {
 }
 
 fn after_silences(units: Set<Unit>, frames: [Frame]) -> Set<Unit> {
-  var next = units
-  for frame in frames { next = after_silence(next, frame) }
-  next
-}
+  claim every unit: Unit { result.has(unit) == is_reachable(unit, units, frames) }
 
-fn after_reply(units: Set<Unit>, frame: Frame, ack: Ack) -> Set<Unit> {
-  var next = Set<Unit>()
-  for unit in units {
-    reaction = unit.hear(frame)
-    if reaction.ack == ack { next.add(reaction.unit) }
+  var next = units
+  for at, frame in frames {
+    invariant every unit: Unit { next.has(unit) == is_reachable(unit, units, frames[..at]) }
+
+    next = after_silence(next, frame)
   }
 
   next
 }
 
+fn after_reply(units: Set<Unit>, frame: Frame, ack: Ack) -> Set<Unit> {
+  claim every unit: Unit {
+    result.has(unit) == any before in units { reaction_to(before, frame) == Reaction { unit, ack } }
+  }
+
+  reactions = units.map(unit => unit.hear(frame))
+  Set.of(reactions.filter(reaction => reaction.ack == ack).map(reaction => reaction.unit))
+}
+
 // Records `frame` as the next to be sent, unless the unit could store it at the wrong position.
 pub fn Belief.admit(edit self, frame: Frame) -> Bool {
+  claim result == every unit in old @possible { not unit.misplaces(frame) }
+  claim @pending == if result { old @pending + [frame] } else { old @pending }
+  claim identical(@confirmed, old @confirmed) and @answered == old @answered
+
   if @possible.any(unit => unit.misplaces(frame)) { return false }
   @possible = after_silence(@possible, frame)
   @pending.push(frame)
@@ -57,8 +105,16 @@ pub fn Belief.admit(edit self, frame: Frame) -> Bool {
 
 // Admits those of `frames` that are safe, and returns them.
 pub fn Belief.admit_safe(edit self, frames: [Frame]) -> List<Frame> {
+  claim @pending == old @pending + result
+  claim every at in (old @pending).size..@pending.size { is_safe(@confirmed, @pending, at) }
+  claim identical(@confirmed, old @confirmed) and @answered == old @answered
+
   var admitted = List<Frame>()
   for frame in frames {
+    invariant @pending == old @pending + admitted
+    invariant every at in (old @pending).size..@pending.size { is_safe(@confirmed, @pending, at) }
+    invariant identical(@confirmed, old @confirmed) and @answered == old @answered
+
     if @admit(frame) { admitted.push(frame) }
   }
 
@@ -68,6 +124,22 @@ pub fn Belief.admit_safe(edit self, frames: [Frame]) -> List<Frame> {
 // Crosses out each state that wouldn't have given this reply to the frame with this serial number.
 // A reply that's repeated, overtaken or about no frame of ours is treated as lost.
 pub fn Belief.observe(edit self, serial: u32, ack: Ack) {
+  spec index = serial - old @answered - 1
+  claim if 0 <= index < (old @pending).size {
+    every unit: Unit {
+      @confirmed.has(unit) == any before: Unit {
+        is_reachable(before, old @confirmed, (old @pending)[..index])
+          and reaction_to(before, (old @pending)[index]) == Reaction { unit, ack }
+      }
+    }
+  }
+
+  claim if 0 <= index < (old @pending).size {
+    @answered == serial and @pending == (old @pending)[index + 1..]
+  } else {
+    identical(self, old self)
+  }
+
   at = serial - @answered - 1
   if not (0 <= at < @pending.size) { return }
   confirmed = after_reply(after_silences(@confirmed, @pending[..at]), @pending[at], ack)
@@ -79,6 +151,7 @@ pub fn Belief.observe(edit self, serial: u32, ack: Ack) {
 // Returns how many blocks the unit has surely stored.
 pub fn Belief.stored(self) -> Size {
   require not @confirmed.is_empty()
+  claim every unit in @confirmed { unit.stored >= result }
 
   @confirmed.map(unit => unit.stored).min() else panic("there is a state")
 }

@@ -32,6 +32,12 @@ fn Unit.slot_for(self, counter: u8) -> Int? {
 
 // Returns where in the image the unit would put a block with this counter.
 pub fn Unit.position_for(self, counter: u8) -> Int? {
+  claim every position: Size {
+    (result == position)
+      == (@stored < position <= @stored + @behavior.buffer
+        and @behavior.rollover.counter_for(position) == counter)
+  }
+
   @slot_for(counter).map(slot => @stored + 1 + slot)
 }
 
@@ -41,8 +47,10 @@ pub fn Unit.misplaces(self, frame: Frame) -> Bool {
 
 pub fn Unit.holds(self, position: Size) -> Bool {
   slot = position - @stored - 1
-  0 <= slot < @behavior.buffer and ((@held >> slot) & 1) == 1
+  0 <= slot < behavior.max_buffer and ((@held >> slot) & 1) == 1
 }
+
+spec fn Unit.has(self, position: Size) -> Bool { position <= @stored or @holds(position) }
 
 fn Unit.answer(self) -> Reaction {
   ack = Ack { number: @acks_sent, counter: @behavior.rollover.counter_for(@stored) }
@@ -63,6 +71,17 @@ fn Unit.with_slot_filled(self, slot: Int) -> Unit {
 }
 
 pub fn Unit.hear(self, frame: Frame) -> Reaction {
+  claim result.unit.behavior == @behavior
+
+  // A frame that isn't misplaced fills no position but its own.
+  claim if not @misplaces(frame) {
+    every position: Size {
+      if result.unit.has(position) and not @has(position) {
+        frame is :block(sent) and sent.position == position
+      }
+    }
+  }
+
   :block(block) = frame else return @answer()
   slot = @slot_for(block.counter) else {
     return if @behavior.acks_discards { @acknowledge() } else { Reaction { unit: self, ack: none } }

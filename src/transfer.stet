@@ -65,6 +65,28 @@ fn Transfer.send(edit self, proposed: [Frame]) -> Step {
 
 // Call this at the start, and then whenever the transfer stops waiting or the wait times out.
 pub fn Transfer.next_step(edit self) -> Step {
+  // Neither sending nor timing out crosses anything out.
+  claim identical(@known.confirmed, old @known.confirmed)
+
+  // Each frame is recorded under its serial number, and no remaining model could misplace it.
+  claim if result is :send(burst) {
+    not @known.confirmed.is_empty()
+      and burst.first_serial == @known.answered + (old @known.pending).size + 1
+      and @known.pending == old @known.pending + burst.frames
+      and every at in (old @known.pending).size..@known.pending.size {
+        belief.is_safe(@known.confirmed, @known.pending, at)
+      }
+  }
+
+  claim if result is :stop(:complete) {
+    not @known.confirmed.is_empty()
+      and every unit in @known.confirmed { unit.stored >= old @block_count }
+  }
+
+  claim if result is :stop(:unresolved(hazard)) {
+    @known.possible.has(hazard.victim) and hazard.victim.misplaces(:block(hazard.block))
+  }
+
   // With no model left, any block at all would count as safe.
   if @known.confirmed.is_empty() { return :stop(:unexplained) }
 
