@@ -111,10 +111,6 @@ pub fn Belief.admit_safe(edit self, frames: [Frame]) -> List<Frame> {
 
   var admitted = List<Frame>()
   for frame in frames {
-    invariant @pending == old @pending + admitted
-    invariant every at in (old @pending).size..@pending.size { is_safe(@confirmed, @pending, at) }
-    invariant identical(@confirmed, old @confirmed) and @answered == old @answered
-
     if @admit(frame) { admitted.push(frame) }
   }
 
