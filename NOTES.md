@@ -3,6 +3,7 @@
 ## Open questions
 - **Which protocol do the units speak?** SPEC.md gives no packet format, so PROTOCOL.md defines one. It gives each frame a serial number, and a unit ignores a frame that's older than one it has heard. Without that, no server could keep a long-delayed block from landing a whole lap of the counter later.
 - **Does a unit say so when it discards a block?** SPEC.md is silent, so both habits are modeled. A quiet discard looks just like a lost block, so such a unit can't always be identified, or finished.
+- **Is 8 blocks really the largest buffer?** SPEC.md gives no range. Safety is judged against the described behaviors, and the rollover probe relies on this bound: a quiet unit with a larger buffer that wraps to zero would misplace it.
 - **When is there "no safe next step"?** Repeating a block that the unit ignores is always harmless. We count a step as used up once it has been tried 16 times without progress.
 
 ## Rules that must always hold
@@ -12,3 +13,11 @@
 4. If no safe next step exists, the server stops and names the unresolved difference.
 5. A download is reported complete only when the unit has the whole image.
 6. The report states as fact only what every remaining model agrees on.
+
+## Other rules
+- An offer lapses after 5 timeouts.
+- After a timeout the server sends only a poll. It gives up once 30 such polls in a row have gone unanswered.
+- A download stops after 16 answered bursts in a row with no new block stored.
+- One address gets 200 offers at once, and then 20 a second. Other hellos are ignored.
+- The image is read once, at the start. Nothing is remembered between downloads, so a new one begins at block 1 with every behavior possible.
+- SIGTERM abandons downloads at once, with no END or report, and exits with 0. A bad option or image exits with 2, and a socket that fails with 1.

@@ -248,3 +248,10 @@ test "an operator who knows the rollover can finish a unit that won't show it" {
     expect device.end_code == 0 and device.flash == firmware
   })
 }
+
+test "a unit with a larger buffer than any described isn't called complete if a probe fools it" {
+  with_server(firmware_of(260), () => {
+    device = download("unit", Habits { ..typical, buffer: 12, is_quiet: true })
+    expect device.end_code == 4 and not device.has_image()
+  })
+}
