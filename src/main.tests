@@ -25,15 +25,18 @@ fn send(unit: Str, bytes: [u8], limit: Duration = 100ms) -> List<u8> {
   write_bytes(unit, bytes, limit).bytes()
 }
 
-// Says HELLO, points the unit at its download's own port, and returns the OFFER.
-fn get_offer(unit: Str) -> List<u8> {
+// Says HELLO, points the unit at its download's own port, and returns that and the OFFER.
+fn open_download(unit: Str) -> (net.Port, List<u8>) {
   udp_connect_to(unit, server_port)
   reply = write_bytes(unit, hello(), 1s)
   (_, digits) = reply.header("from").cut_last(':')
   number = digits?.to_int() else panic("there was no offer")
-  udp_connect_to(unit, net.Port.of(number) else panic("that isn't a port"))
-  reply.bytes()
+  port = net.Port.of(number) else panic("that isn't a port")
+  udp_connect_to(unit, port)
+  (port, reply.bytes())
 }
+
+fn get_offer(unit: Str) -> List<u8> { open_download(unit).1 }
 
 fn get_token(unit: Str) -> List<u8> { copy get_offer(unit)[1..17] }
 
@@ -103,14 +106,48 @@ test "a datagram that isn't a hello gets no reply" {
   })
 }
 
-test "one address can't take every socket" {
-  with_server("firmware", () => {
-    offers = tasks.map_index(220, i => {
-      udp_connect_to("unit-{i}", server_port)
-      send("unit-{i}", hello())
-    })
+// Says HELLO from this many ports at once, and returns how many get an offer. It takes 100 ms.
+fn count_offers(crowd: Str, size: Int) -> Int {
+  offers = tasks.map_index(size, i => {
+    udp_connect_to("{crowd}-{i}", server_port)
+    send("{crowd}-{i}", hello())
+  })
 
-    expect offers.count(offer => not offer.is_empty()) == 200
+  offers.count(offer => not offer.is_empty())
+}
+
+test "one address can't take every socket, but gets 20 more offers a second" {
+  with_server("firmware", () => {
+    expect count_offers("first", 220) == 200
+    wait(900ms)
+    expect count_offers("second", 50) == 20
+    wait(1900ms)
+    expect count_offers("third", 50) == 40
+  })
+}
+
+test "an offer lasts for 5 timeouts" {
+  (delay, is_started) = each((4900ms, true), (5100ms, false))
+  with_server("firmware", () => {
+    token = get_token("unit")
+    wait(delay)
+    expect send("unit", packet(3, token, [])).is_empty() != is_started
+  })
+}
+
+test "a download hears only its own unit, even if a stranger has the token" {
+  with_server("firmware", () => {
+    (port, offer) = open_download("unit")
+    udp_connect_to("stranger", port)
+    token = offer[1..17]
+    accept = packet(3, token, [])
+    expect send("stranger", accept).is_empty() and send("unit", []).is_empty()
+
+    expect send("unit", accept)[0] == 4 and send("unit", [])[0] == 5
+    ack = packet(6, token, [0, 0, 0, 2, 1, 1])
+    expect send("stranger", ack).is_empty() and send("unit", []).is_empty()
+    expect send("unit", [], limit: 2s) == packet(5, token, [0, 0, 0, 3])
+    expect send("unit", ack) == packet(7, token, [0])
   })
 }
 
@@ -226,6 +263,35 @@ test "a unit that falls silent is given up on, with nothing crossed out" {
   })
 }
 
+test "a silent unit is polled 30 times, a timeout apart, and is then sent END with code 3" {
+  with_server("firmware", () => {
+    token = get_token("unit")
+    expect send("unit", packet(3, token, []))[0] == 4 and send("unit", [])[0] == 5
+    for poll in u8(1)..=30 {
+      expect send("unit", [], limit: 900ms).is_empty()
+      expect send("unit", [], limit: 200ms) == packet(5, token, [0, 0, 0, 2 + poll])
+    }
+
+    expect send("unit", [], limit: 2s) == packet(7, token, [3])
+    expect send("unit", [], limit: 30s).is_empty()
+  })
+}
+
+test "a unit that stores nothing gets 16 bursts, and is then sent END with code 2" {
+  with_server("firmware", () => {
+    since = checkpoint()
+    var blocks_lost = 0
+    device = download_over("unit", typical, bytes => {
+      if bytes[0] != 4 { return [bytes] }
+      blocks_lost += 1
+      []
+    })
+
+    expect blocks_lost == 16 and device.end_code == 2
+    expect news(since).has("stopped after 0 of 1 block: the unit replies, but stores nothing more")
+  })
+}
+
 test "a unit that fits no description is sent nothing more" {
   with_server("firmware", () => {
     since = checkpoint()
@@ -245,6 +311,24 @@ test "an operator who knows the rollover can finish a unit that won't show it" {
   with_server(firmware, () => {
     start(["--listen", "127.0.0.1:8090", "--image", "image.bin", "--rollover", "one"])
     device = download("unit", Habits { ..typical, is_quiet: true, wraps_to: 1 })
+    expect device.end_code == 0 and device.flash == firmware
+  })
+}
+
+test "--rollover keeps just the behaviors that wrap that way" {
+  (name, wraps_to) = each(("zero", u8(0)), ("one", u8(1)))
+  firmware = firmware_of(260)
+  with_server(firmware, () => {
+    start(["--listen", "127.0.0.1:8090", "--image", "image.bin", "--rollover", name])
+    since = checkpoint()
+    _ = send("silent", packet(3, get_token("silent"), []))
+    wait(32s)
+    expect news(since).last()
+      == "is one of 128: buffer 1 or 2 or 3 or 4 or 5 or 6 or 7 or 8, "
+        + "acknowledges every 1 or 2 or 3 or 4 or 5 or 6 or 7 or 8, discards openly or quietly, "
+        + "wraps to {name}"
+
+    device = download("unit", Habits { ..typical, wraps_to })
     expect device.end_code == 0 and device.flash == firmware
   })
 }
