@@ -26,6 +26,24 @@ pub spec fn is_safe(starts: Set<Unit>, frames: [Frame], at: Int) -> Bool {
 // `Unit.hear` for claims, to which it's none if the count of stored blocks would overflow.
 fn reaction_to(unit: Unit, frame: Frame) -> Reaction? { unit.hear(frame) }
 
+// Carrying on from some of the states that were reachable partway leads to no new ones.
+proof fn narrowing_adds_nothing(
+  starts: Set<Unit>,
+  kept: Set<Unit>,
+  frames: [Frame],
+  cut: Int,
+  end: Int,
+) {
+  require 0 <= cut <= end <= frames.size
+  require every unit in kept { is_reachable(unit, starts, frames[..cut]) }
+  decreases end
+  claim every unit: Unit {
+    if is_reachable(unit, kept, frames[cut..end]) { is_reachable(unit, starts, frames[..end]) }
+  }
+
+  if cut < end { narrowing_adds_nothing(starts, kept, frames, cut, end - 1) }
+}
+
 pub type Belief {
   pub readonly answered: Size,        // the serial number of the latest frame whose reply came
   pub readonly confirmed: Set<Unit>,  // the states that the unit could have been in just after it
@@ -36,9 +54,15 @@ pub type Belief {
   claim every unit: Unit {
     @possible.has(unit) == is_reachable(unit, @confirmed, @pending)
   }
+  // No frame that may still be on its way can be misplaced.
+  claim every at in 0..@pending.size { is_safe(@confirmed, @pending, at) }
 
 pub fn Belief.new(behaviors: [Behavior]) -> Belief {
-  claim every candidate in behaviors { result.confirmed.has(Unit { behavior: candidate }) }
+  claim result.answered == 0 and result.pending.is_empty()
+  claim every unit: Unit {
+    result.confirmed.has(unit)
+      == (behaviors.has(unit.behavior) and unit == Unit { behavior: unit.behavior })
+  }
 
   units = Set.of(behaviors.map(candidate => Unit { behavior: candidate }))
   Belief { answered: 0, confirmed: units, pending: [], possible: units }
@@ -117,29 +141,34 @@ pub fn Belief.admit_safe(edit self, frames: [Frame]) -> List<Frame> {
   admitted
 }
 
-// Crosses out each state that wouldn't have given this reply to the frame with this serial number.
-// A reply that's repeated, overtaken or about no frame of ours is treated as lost.
-pub fn Belief.observe(edit self, serial: u32, ack: Ack) {
-  spec index = serial - old @answered - 1
-  claim if 0 <= index < (old @pending).size {
-    every unit: Unit {
-      @confirmed.has(unit) == any before: Unit {
-        is_reachable(before, old @confirmed, (old @pending)[..index])
-          and reaction_to(before, (old @pending)[index]) == Reaction { unit, ack }
-      }
+// Whether this has just the states of `earlier` that would have given this reply to the frame with
+// this serial number. A reply that's repeated, overtaken or about no frame of ours counts as lost.
+pub spec fn Belief.has_learned(self, earlier: Belief, serial: u32, ack: Ack) -> Bool {
+  index = serial - earlier.answered - 1
+  if not (0 <= index < earlier.pending.size) { return identical(self, earlier) }
+  @answered == serial and @pending == earlier.pending[index + 1..] and every unit: Unit {
+    @confirmed.has(unit) == any before: Unit {
+      is_reachable(before, earlier.confirmed, earlier.pending[..index])
+        and reaction_to(before, earlier.pending[index]) == Reaction { unit, ack }
     }
   }
+}
 
-  claim if 0 <= index < (old @pending).size {
-    @answered == serial and @pending == (old @pending)[index + 1..]
-  } else {
-    identical(self, old self)
-  }
+// Crosses out each state that wouldn't have given this reply.
+pub fn Belief.observe(edit self, serial: u32, ack: Ack) {
+  claim @has_learned(old self, serial, ack)
 
   at = serial - @answered - 1
   if not (0 <= at < @pending.size) { return }
   confirmed = after_reply(after_silences(@confirmed, @pending[..at]), @pending[at], ack)
   pending = copy @pending[at + 1..]
+  prove every unit in confirmed { is_reachable(unit, @confirmed, @pending[..at + 1]) }
+  prove every later in 0..pending.size { is_safe(confirmed, pending, later) } by {
+    prove is_safe(@confirmed, @pending, at + 1 + later)
+    narrowing_adds_nothing(@confirmed, confirmed, @pending, at + 1, at + 1 + later)
+    prove pending[..later] == @pending[at + 1..at + 1 + later]
+  }
+
   possible = after_silences(confirmed, pending)
   self = Belief { answered: serial, confirmed, pending, possible }
 }
@@ -148,6 +177,7 @@ pub fn Belief.observe(edit self, serial: u32, ack: Ack) {
 pub fn Belief.stored(self) -> Size {
   require not @confirmed.is_empty()
   claim every unit in @confirmed { unit.stored >= result }
+  claim any unit in @confirmed { unit.stored == result }
 
   @confirmed.map(unit => unit.stored).min() else panic("there is a state")
 }

@@ -38,13 +38,27 @@ pub type Transfer {
 }
 
 pub fn Transfer.new(behaviors: [Behavior], block_count: Size) -> Transfer {
+  claim result.block_count == block_count
+  claim result.known.answered == 0 and result.known.pending.is_empty()
+
+  // It starts with each of these behaviors and no other, and with nothing stored.
+  claim every unit: Unit {
+    result.known.confirmed.has(unit)
+      == (behaviors.has(unit.behavior) and unit == Unit { behavior: unit.behavior })
+  }
+
   Transfer { known: Belief(behaviors), block_count, plan: Planner() }
 }
 
 // Returns true until a reply has accounted for every block that was sent.
 pub fn Transfer.is_waiting(self) -> Bool { @known.pending.any(frame => frame is :block(_)) }
 
-pub fn Transfer.observe(edit self, serial: u32, ack: Ack) { @known.observe(serial, ack) }
+pub fn Transfer.observe(edit self, serial: u32, ack: Ack) {
+  claim @known.has_learned(old @known, serial, ack)
+  claim identical(self, Transfer { ..old self, known: @known })
+
+  @known.observe(serial, ack)
+}
 
 fn why_stuck(known: Belief, position: Size) -> Outcome {
   for block in planner.numberings(known, position) {
