@@ -7,6 +7,11 @@ pub data Block { position: Size, counter: u8 }
 
 pub type Frame = block(Block) | poll
 
+// Whether this is a poll, or one of the blocks from 1 to `last`.
+pub spec fn Frame.is_within(self, last: Int) -> Bool {
+  if self is :block(block) { 1 <= block.position <= last } else { true }
+}
+
 pub data Ack {
   number: u8,   // how many it has sent unasked, so a gap shows how many were lost
   counter: u8,  // that of the last block stored
@@ -17,6 +22,12 @@ pub data Unit {
   stored: Size = 0,  // how many blocks it has, with no gap
   held: u8 = 0,      // bit i is set if the block at stored + 1 + i waits in the buffer
   acks_sent: u8 = 0,
+}
+  where (held & 1) == 0  // The next block never waits, as there's no gap before it.
+
+// Returns the block at `position`, numbered as this unit expects.
+pub spec fn Unit.expected(self, position: Size) -> Block {
+  Block { position, counter: @behavior.rollover.counter_for(position) }
 }
 
 pub data Reaction { unit: Unit, ack: Ack? }

@@ -1,6 +1,6 @@
 // Chooses the frames of the next burst. These are only proposals: a Belief decides which are safe.
 
-import ./behavior { rollover_position }
+import ./behavior { max_buffer, rollover_position }
 import ./belief { Belief }
 import ./model { Ack, Block, Frame, Unit }
 
@@ -18,16 +18,31 @@ fn largest_buffer(known: Belief) -> Int {
 
 // Returns the block at `position` under each counter that a remaining model expects for it.
 pub fn numberings(known: Belief, position: Size) -> List<Block> {
+  claim every block: Block {
+    result.has(block) == any unit in known.confirmed { unit.expected(position) == block }
+  }
+
   counters = Set.of(known.confirmed.map(unit => unit.behavior.rollover.counter_for(position)))
   counters.map(counter => Block { position, counter })
 }
 
+// Whether `frames` has the block at `position` under each counter that a remaining model expects.
+pub spec fn offers(frames: [Frame], known: Belief, position: Size) -> Bool {
+  every unit in known.confirmed { frames.has(:block(unit.expected(position))) }
+}
+
 fn frames_for(known: Belief, position: Size) -> List<Frame> {
+  claim offers(result, known, position)
+  claim every frame in result { frame is :block(block) and block.position == position }
+
   numberings(known, position).map(block => Frame.block(block))
 }
 
 // A block that may be waiting in the buffer isn't sent again until a reply shows that it's missing.
 fn burst_through(known: Belief, last: Int) -> List<Frame> {
+  claim every frame in result { frame.is_within(last) }
+  claim if known.stored() < last { offers(result, known, known.stored() + 1) }
+
   var frames = List<Frame>()
   for position in known.stored() + 1..=last {
     if known.confirmed.any(unit => unit.holds(position)) { continue }
@@ -52,6 +67,11 @@ fn rollover_probe_point(known: Belief, block_count: Size) -> Int? {
 
 // Sends the next window of blocks, but doesn't run past the rollover probe's point.
 fn steady_burst(known: Belief, block_count: Size) -> List<Frame> {
+  claim if known.stored() < block_count { offers(result, known, known.stored() + 1) }
+  claim every frame in result {
+    frame.is_within(min(known.stored() + max_buffer, block_count))
+  }
+
   stored = known.stored()
   last = min(stored + window(known), block_count)
   match rollover_probe_point(known, block_count) {
@@ -68,7 +88,20 @@ type Probe =
   | early(Int)  // the block this far ahead goes first, and only a buffer of that size can hold it
   | repeat      // a stored block goes again, and every unit discards it
 
+spec fn Probe.fits(self, stored: Int, block_count: Int) -> Bool {
+  match self {
+    :early(depth) => 2 <= depth <= min(max_buffer, block_count - stored)
+    :repeat => 0 < stored < block_count
+  }
+}
+
 fn Probe.burst(self, known: Belief, block_count: Size) -> List<Frame> {
+  claim if @fits(known.stored(), block_count) {
+    offers(result, known, known.stored() + 1) and every frame in result {
+      frame.is_within(min(known.stored() + max_buffer, block_count))
+    }
+  }
+
   stored = known.stored()
   match self {
     :early(depth) => frames_for(known, stored + depth) + burst_through(known, stored + depth - 1)
@@ -79,6 +112,10 @@ fn Probe.burst(self, known: Belief, block_count: Size) -> List<Frame> {
 // Returns the probes on which the remaining models disagree. One goes no further than twice the
 // window, which limits the airtime that a loss can waste.
 fn open_probes(known: Belief, block_count: Size) -> List<Probe> {
+  claim if known.stored() < block_count {
+    every probe in result { probe.fits(known.stored(), block_count) }
+  }
+
   smallest = window(known)
   largest = largest_buffer(known)
   deepest = min(min(2 * smallest, largest), block_count - known.stored())
@@ -139,6 +176,14 @@ pub fn Planner.propose(
   block_count: Size,
   burst_number: Int,
 ) -> List<Frame> {
+  proved require not known.confirmed.is_empty() and known.stored() < block_count
+
+  // Whatever it probes, it offers the next block, and none beyond the image or the largest buffer.
+  claim offers(result, known, known.stored() + 1)
+  claim every frame in result {
+    frame.is_within(min(known.stored() + max_buffer, block_count))
+  }
+
   // A probe that taught nothing was either lost or quietly discarded. It's worth another try, but
   // less and less often.
   if burst_number.is_power_of_two() { @tried.clear() }
