@@ -77,6 +77,11 @@ pub fn Belief.behaviors(self) -> Set<Behavior> {
   Set.of(@confirmed.map(unit => unit.behavior))
 }
 
+// Whether some remaining model would store this frame's block at the wrong position.
+pub spec fn Belief.is_risky(self, frame: Frame) -> Bool {
+  any unit in @possible { unit.misplaces(frame) }
+}
+
 pub fn Belief.next_serial(self) -> Int { @answered + @pending.size + 1 }
 
 // Silence proves nothing: the frame may have been lost, or heard and its reply lost.
@@ -131,6 +136,8 @@ pub fn Belief.admit(edit self, frame: Frame) -> Bool {
 pub fn Belief.admit_safe(edit self, frames: [Frame]) -> List<Frame> {
   claim @pending == old @pending + result
   claim every at in (old @pending).size..@pending.size { is_safe(@confirmed, @pending, at) }
+  claim every frame in result { frames.has(frame) }
+  claim every frame in frames { result.has(frame) or @is_risky(frame) }
   claim identical(@confirmed, old @confirmed) and @answered == old @answered
 
   var admitted = List<Frame>()

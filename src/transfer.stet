@@ -14,6 +14,12 @@ const max_polls = 30
 // The block that may be needed next, and a state of the unit that would misplace it.
 pub data Hazard { block: Block, victim: Unit }
 
+pub spec fn Hazard.is_real(self, known: Belief, position: Size) -> Bool {
+  known.possible.has(@victim)
+    and @victim.misplaces(:block(@block))
+    and any unit in known.confirmed { unit.expected(position) == @block }
+}
+
 pub type Outcome =
   | complete
   | unresolved(Hazard)  // the safe blocks were used up, and the other isn't safe
@@ -39,6 +45,7 @@ pub type Transfer {
 
 pub fn Transfer.new(behaviors: [Behavior], block_count: Size) -> Transfer {
   claim result.block_count == block_count
+  claim result.stored == 0 and result.attempts == 0 and result.polls == 0
   claim result.known.answered == 0 and result.known.pending.is_empty()
 
   // It starts with each of these behaviors and no other, and with nothing stored.
@@ -51,7 +58,29 @@ pub fn Transfer.new(behaviors: [Behavior], block_count: Size) -> Transfer {
 }
 
 // Returns true until a reply has accounted for every block that was sent.
-pub fn Transfer.is_waiting(self) -> Bool { @known.pending.any(frame => frame is :block(_)) }
+pub fn Transfer.is_waiting(self) -> Bool {
+  claim result == not every frame in @known.pending { frame is :poll }
+
+  @known.pending.any(frame => frame is :block(_))
+}
+
+spec fn Transfer.is_unfinished(self) -> Bool {
+  any unit in @known.confirmed { unit.stored < @block_count }
+}
+
+// How many bursts have been sent since a reply last showed another block to be stored.
+spec fn Transfer.tries(self) -> Int {
+  if every unit in @known.confirmed { unit.stored > @stored } { 0 } else { @attempts }
+}
+
+// These two have the numbers from NOTES.md, so that they check the constants too.
+spec fn Transfer.is_out_of_polls(self) -> Bool {
+  @is_unfinished() and @is_waiting() and @polls >= 30
+}
+
+spec fn Transfer.is_out_of_tries(self) -> Bool {
+  @is_unfinished() and not @is_waiting() and @tries() >= 16
+}
 
 pub fn Transfer.observe(edit self, serial: u32, ack: Ack) {
   claim @known.has_learned(old @known, serial, ack)
@@ -60,8 +89,20 @@ pub fn Transfer.observe(edit self, serial: u32, ack: Ack) {
   @known.observe(serial, ack)
 }
 
+// Whether a remaining model expects the block at `position` under a counter that isn't safe.
+spec fn is_disputed(known: Belief, position: Size) -> Bool {
+  any unit in known.confirmed { known.is_risky(:block(unit.expected(position))) }
+}
+
 fn why_stuck(known: Belief, position: Size) -> Outcome {
-  for block in planner.numberings(known, position) {
+  claim if is_disputed(known, position) { result is :unresolved(_) } else { result is :stalled }
+  claim if result is :unresolved(hazard) { hazard.is_real(known, position) }
+
+  blocks = planner.numberings(known, position)
+  prove every unit in known.confirmed { blocks.has(unit.expected(position)) }
+  for at, block in blocks {
+    invariant every earlier in blocks[..at] { not known.is_risky(:block(earlier)) }
+
     for victim in known.possible {
       if victim.misplaces(:block(block)) { return :unresolved(Hazard { block, victim }) }
     }
@@ -92,13 +133,36 @@ pub fn Transfer.next_step(edit self) -> Step {
       }
   }
 
-  claim if result is :stop(:complete) {
-    not @known.confirmed.is_empty()
-      and every unit in @known.confirmed { unit.stored >= old @block_count }
+  // It goes by the blocks that every remaining model has stored.
+  claim @block_count == old @block_count
+  claim @stored == if @known.confirmed.is_empty() { old @stored } else { (old @known).stored() }
+
+  claim (result is :stop(:complete))
+    == (not @known.confirmed.is_empty()
+      and every unit in @known.confirmed { unit.stored >= @block_count })
+
+  // It gives up exactly when NOTES.md says, and for the reason that it gives.
+  claim (result is :stop(:unexplained)) == @known.confirmed.is_empty()
+  claim (result is :stop(:no_reply)) == (old self).is_out_of_polls()
+  claim (result is :stop(:unresolved(_) | :stalled)) == (old self).is_out_of_tries()
+  claim if (old self).is_out_of_tries() {
+    (result is :stop(:unresolved(_))) == is_disputed(@known, @stored + 1)
   }
 
-  claim if result is :stop(:unresolved(hazard)) {
-    @known.possible.has(hazard.victim) and hazard.victim.misplaces(:block(hazard.block))
+  // The block that it names is the next one, as one model expects it and another would misplace it.
+  claim if result is :stop(:unresolved(hazard)) { hazard.is_real(@known, @stored + 1) }
+
+  // While blocks are unaccounted for, it only polls.
+  claim if result is :send(burst) and (old self).is_waiting() {
+    burst.frames == [:poll] and @polls == old @polls + 1 and @attempts == (old self).tries()
+  }
+
+  // Any other burst counts as a try, and has the next block under every counter that's safe.
+  claim if result is :send(burst) and not (old self).is_waiting() {
+    @polls == 0 and @attempts == (old self).tries() + 1 and every unit in @known.confirmed {
+      needed = Frame.block(unit.expected(@stored + 1))
+      burst.frames.has(needed) or @known.is_risky(needed)
+    }
   }
 
   // With no model left, any block at all would count as safe.
