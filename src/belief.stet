@@ -44,6 +44,17 @@ proof fn narrowing_adds_nothing(
   if cut < end { narrowing_adds_nothing(starts, kept, frames, cut, end - 1) }
 }
 
+// No frame changes what a unit is, or takes away a block that it has stored.
+pub proof fn units_only_advance(starts: Set<Unit>, frames: [Frame]) {
+  claim every unit: Unit {
+    if is_reachable(unit, starts, frames) {
+      any start in starts {
+        start.behavior == unit.behavior and start.stored <= unit.stored
+      }
+    }
+  }
+}
+
 pub type Belief {
   pub readonly answered: Size,        // the serial number of the latest frame whose reply came
   pub readonly confirmed: Set<Unit>,  // the states that the unit could have been in just after it
@@ -80,6 +91,10 @@ pub fn Belief.behaviors(self) -> Set<Behavior> {
 // Whether some remaining model would store this frame's block at the wrong position.
 pub spec fn Belief.is_risky(self, frame: Frame) -> Bool {
   any unit in @possible { unit.misplaces(frame) }
+}
+
+pub spec fn Belief.is_within(self, last: Int) -> Bool {
+  every unit in @possible { unit.is_within(last) }
 }
 
 pub fn Belief.next_serial(self) -> Int { @answered + @pending.size + 1 }
@@ -124,6 +139,10 @@ fn after_reply(units: Set<Unit>, frame: Frame, ack: Ack) -> Set<Unit> {
 pub fn Belief.admit(edit self, frame: Frame) -> Bool {
   claim result == every unit in old @possible { not unit.misplaces(frame) }
   claim @pending == if result { old @pending + [frame] } else { old @pending }
+  claim every last: Int {
+    if (old self).is_within(last) and frame.is_within(last) { @is_within(last) }
+  }
+
   claim identical(@confirmed, old @confirmed) and @answered == old @answered
 
   if @possible.any(unit => unit.misplaces(frame)) { return false }
@@ -136,7 +155,13 @@ pub fn Belief.admit(edit self, frame: Frame) -> Bool {
 pub fn Belief.admit_safe(edit self, frames: [Frame]) -> List<Frame> {
   claim @pending == old @pending + result
   claim every at in (old @pending).size..@pending.size { is_safe(@confirmed, @pending, at) }
-  claim every frame in result { frames.has(frame) }
+  claim every last: Int {
+    if (old self).is_within(last) and every frame in frames { frame.is_within(last) } {
+      @is_within(last)
+    }
+  }
+
+  claim result.size <= frames.size and every frame in result { frames.has(frame) }
   claim every frame in frames { result.has(frame) or @is_risky(frame) }
   claim identical(@confirmed, old @confirmed) and @answered == old @answered
 
@@ -164,6 +189,7 @@ pub spec fn Belief.has_learned(self, earlier: Belief, serial: u32, ack: Ack) -> 
 // Crosses out each state that wouldn't have given this reply.
 pub fn Belief.observe(edit self, serial: u32, ack: Ack) {
   claim @has_learned(old self, serial, ack)
+  claim every unit in @possible { (old @possible).has(unit) }
 
   at = serial - @answered - 1
   if not (0 <= at < @pending.size) { return }
@@ -177,6 +203,7 @@ pub fn Belief.observe(edit self, serial: u32, ack: Ack) {
   }
 
   possible = after_silences(confirmed, pending)
+  proof narrowing_adds_nothing(@confirmed, confirmed, @pending, at + 1, @pending.size)
   self = Belief { answered: serial, confirmed, pending, possible }
 }
 

@@ -63,6 +63,13 @@ pub fn Unit.holds(self, position: Size) -> Bool {
 
 spec fn Unit.has(self, position: Size) -> Bool { position <= @stored or @holds(position) }
 
+// Whether it has no block beyond `last`, either stored or waiting.
+pub spec fn Unit.is_within(self, last: Int) -> Bool {
+  @stored <= last and every position: Size {
+    if @has(position) { position <= last }
+  }
+}
+
 fn Unit.answer(self) -> Reaction {
   ack = Ack { number: @acks_sent, counter: @behavior.rollover.counter_for(@stored) }
   Reaction { unit: self, ack }
@@ -82,7 +89,7 @@ fn Unit.with_slot_filled(self, slot: Int) -> Unit {
 }
 
 pub fn Unit.hear(self, frame: Frame) -> Reaction {
-  claim result.unit.behavior == @behavior
+  claim result.unit.behavior == @behavior and result.unit.stored >= @stored
 
   // A frame that isn't misplaced fills no position but its own.
   claim if not @misplaces(frame) {

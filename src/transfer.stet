@@ -1,6 +1,6 @@
 // The course of one download: what to send next, and when to stop. It does no input or output.
 
-import ./behavior { Behavior }
+import ./behavior { Behavior, max_buffer }
 import ./belief { Belief }
 import ./model { Ack, Block, Frame, Unit }
 import ./planner { Planner }
@@ -14,10 +14,15 @@ const max_polls = 30
 // The block that may be needed next, and a state of the unit that would misplace it.
 pub data Hazard { block: Block, victim: Unit }
 
+// Whether this is the block at `position` as one remaining model expects it, and the victim is
+// another that wraps the other way.
 pub spec fn Hazard.is_real(self, known: Belief, position: Size) -> Bool {
   known.possible.has(@victim)
     and @victim.misplaces(:block(@block))
-    and any unit in known.confirmed { unit.expected(position) == @block }
+    and any unit in known.confirmed { unit.behavior == @victim.behavior }
+    and any unit in known.confirmed {
+      unit.expected(position) == @block and unit.behavior.rollover != @victim.behavior.rollover
+    }
 }
 
 pub type Outcome =
@@ -42,6 +47,10 @@ pub type Transfer {
   attempts: Int = 0,  // bursts since `stored` last grew
   polls: Int = 0,     // polls since the latest burst
 }
+  claim 0 <= @attempts <= max_attempts and 0 <= @polls <= max_polls
+  // No remaining model has fewer blocks than `stored`, is a lap ahead of it, or is past the image.
+  claim every unit in @known.possible { unit.stored >= @stored }
+  claim @known.is_within(min(@stored + max_buffer, @block_count))
 
 pub fn Transfer.new(behaviors: [Behavior], block_count: Size) -> Transfer {
   claim result.block_count == block_count
@@ -95,9 +104,14 @@ spec fn is_disputed(known: Belief, position: Size) -> Bool {
 }
 
 fn why_stuck(known: Belief, position: Size) -> Outcome {
+  proved require every unit in known.possible {
+    position - 1 <= unit.stored < position + max_buffer
+  }
+
   claim if is_disputed(known, position) { result is :unresolved(_) } else { result is :stalled }
   claim if result is :unresolved(hazard) { hazard.is_real(known, position) }
 
+  proof belief.units_only_advance(known.confirmed, known.pending)
   blocks = planner.numberings(known, position)
   prove every unit in known.confirmed { blocks.has(unit.expected(position)) }
   for at, block in blocks {
@@ -112,10 +126,24 @@ fn why_stuck(known: Belief, position: Size) -> Outcome {
 }
 
 fn Transfer.send(edit self, proposed: [Frame]) -> Step {
+  proved require every frame in proposed {
+    frame.is_within(min(@stored + max_buffer, @block_count))
+  }
+
+  claim if proposed == [:poll] { result is :send(burst) and burst.frames == [:poll] }
+
   first_serial = @known.next_serial()
   frames = @known.admit_safe(proposed)
+  proof belief.units_only_advance(@known.confirmed, @known.pending)
+  prove if proposed == [:poll] { frames.has(:poll) and frames == [:poll] }
   @blocks_sent += frames.count(frame => frame is :block(_))
   :send(Burst { first_serial, frames })
+}
+
+// The most steps that can still send anything, whatever the unit replies.
+pub spec fn Transfer.steps_left(self) -> Int {
+  tries_left = (@block_count - @stored) * (max_attempts + 1) + max_attempts - @attempts
+  tries_left * (max_polls + 1) + max_polls - @polls
 }
 
 // Call this at the start, and then whenever the transfer stops waiting or the wait times out.
@@ -131,6 +159,12 @@ pub fn Transfer.next_step(edit self) -> Step {
       and every at in (old @known.pending).size..@known.pending.size {
         belief.is_safe(@known.confirmed, @known.pending, at)
       }
+  }
+
+  // It only sends blocks that the image has, and can't go on sending forever.
+  claim if result is :send(burst) {
+    0 <= @steps_left() < (old self).steps_left()
+      and every frame in burst.frames { frame.is_within(@block_count) }
   }
 
   // It goes by the blocks that every remaining model has stored.
@@ -149,7 +183,7 @@ pub fn Transfer.next_step(edit self) -> Step {
     (result is :stop(:unresolved(_))) == is_disputed(@known, @stored + 1)
   }
 
-  // The block that it names is the next one, as one model expects it and another would misplace it.
+  // The block that it names is the next one, and the rollover really is in doubt.
   claim if result is :stop(:unresolved(hazard)) { hazard.is_real(@known, @stored + 1) }
 
   // While blocks are unaccounted for, it only polls.
@@ -168,7 +202,9 @@ pub fn Transfer.next_step(edit self) -> Step {
   // With no model left, any block at all would count as safe.
   if @known.confirmed.is_empty() { return :stop(:unexplained) }
 
+  proof belief.units_only_advance(@known.confirmed, @known.pending)
   stored = @known.stored()
+  prove stored >= @stored
   if stored > @stored { @attempts = 0 }
   @stored = stored
   if stored >= @block_count { return :stop(:complete) }
