@@ -61,7 +61,7 @@ pub fn Unit.holds(self, position: Size) -> Bool {
   0 <= slot < behavior.max_buffer and ((@held >> slot) & 1) == 1
 }
 
-spec fn Unit.has(self, position: Size) -> Bool { position <= @stored or @holds(position) }
+pub spec fn Unit.has(self, position: Size) -> Bool { position <= @stored or @holds(position) }
 
 // Whether it has no block beyond `last`, either stored or waiting.
 pub spec fn Unit.is_within(self, last: Int) -> Bool {
@@ -79,6 +79,12 @@ fn Unit.acknowledge(self) -> Reaction { Unit { ..self, acks_sent: @acks_sent +% 
 
 // Fills a slot, and stores every block that no longer has a gap before it.
 fn Unit.with_slot_filled(self, slot: Int) -> Unit {
+  proved require 0 <= slot < behavior.max_buffer
+  claim result.behavior == @behavior and result.acks_sent == @acks_sent and result.stored >= @stored
+  claim every position: Size {
+    result.has(position) == (@has(position) or position == @stored + 1 + slot)
+  }
+
   var held = @held | (u8(1) << slot), stored = @stored
   while (held & 1) == 1 {
     held >>= 1

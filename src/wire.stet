@@ -47,6 +47,16 @@ pub fn offer_packet(token: [u8], firmware: Image) -> List<u8> {
 }
 
 pub fn frame_packet(token: [u8], serial: u32, frame: Frame, firmware: Image) -> List<u8> {
+  claim match frame {
+    :block(sent) => result
+      == [4]
+        + token
+        + big_endian_bytes(Int(serial), 4)
+        + [sent.counter]
+        + firmware.block(sent.position)
+    :poll => result == [5] + token + big_endian_bytes(Int(serial), 4)
+  }
+
   var bytes = header(if frame is :poll { :poll } else { :block }, token)
   bytes.put_be32(serial)
   if frame is :block(block) {
@@ -59,6 +69,12 @@ pub fn frame_packet(token: [u8], serial: u32, frame: Frame, firmware: Image) -> 
 
 // Returns the serial number of the frame that was answered, and the answer.
 pub fn parse_ack(bytes: [u8], token: [u8]) -> (u32, Ack)? {
+  spec at = 1 + token.size
+  claim (result is not none) == (bytes.size == at + 6 and bytes[0] == 6 and bytes[1..at] == token)
+  claim if result is some((serial, ack)) {
+    bytes.be32(at) == serial and ack.number == bytes[at + 4] and ack.counter == bytes[at + 5]
+  }
+
   body = try bytes.strip_prefix(header(:ack, token))
   [_, _, _, _, number, counter] = body else return none
   (try body.be32(0), Ack { number, counter })
