@@ -24,7 +24,7 @@ pub spec fn is_safe(starts: Set<Unit>, frames: [Frame], at: Int) -> Bool {
 }
 
 // `Unit.hear` for claims, to which it's none if the count of stored blocks would overflow.
-fn reaction_to(unit: Unit, frame: Frame) -> Reaction? { unit.hear(frame) }
+pub fn reaction_to(unit: Unit, frame: Frame) -> Reaction? { unit.hear(frame) }
 
 // Carrying on from some of the states that were reachable partway leads to no new ones.
 proof fn narrowing_adds_nothing(
@@ -42,6 +42,14 @@ proof fn narrowing_adds_nothing(
   }
 
   if cut < end { narrowing_adds_nothing(starts, kept, frames, cut, end - 1) }
+}
+
+// The frames from `cut` on may all be lost.
+pub proof fn losses_change_nothing(starts: Set<Unit>, frames: [Frame], cut: Int) {
+  require 0 <= cut <= frames.size
+  claim every unit: Unit {
+    if is_reachable(unit, starts, frames[..cut]) { is_reachable(unit, starts, frames) }
+  }
 }
 
 // No frame changes what a unit is, or takes away a block that it has stored.

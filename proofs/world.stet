@@ -1,0 +1,174 @@
+// Proves the rules over a whole download. Nothing here is part of the server.
+//
+// A World joins the server's Transfer to the bootloader in demo/radio.stet, by real packets. Its
+// methods may be called in any order, so the link may lose, delay, repeat or reorder any frame or
+// reply, and the server may time out at any moment.
+
+import /demo/radio { Radio }
+import /src/behavior { Behavior }
+import /src/belief { is_reachable, reaction_to }
+import /src/image { Image }
+import /src/model { Ack, Frame, Reaction, Unit }
+import /src/transfer { Step, Transfer }
+import /src/wire
+import ./likeness { habits_of, is_like }
+
+pub type World {
+  pub readonly firmware: Image,
+  pub readonly server: Transfer,
+  pub readonly device: Radio,
+  pub readonly frames: List<Frame>,      // all that the server has sent, from serial number 1
+  pub readonly replies: List<List<u8>>,  // all that the unit has sent
+  // the unit's model at each serial number, from 0 to the latest that it heard
+  history: List<Unit>,
+}
+  claim every method {
+    @firmware == old @firmware and @device.habits == old @device.habits
+  }
+
+  // What the unit really is never gets crossed out.
+  claim any unit in @server.known.confirmed { habits_of(unit.behavior) == @device.habits }
+
+  // Its flash holds the start of the image, and at least as many blocks as the server says.
+  claim @device.flash == @firmware.bytes[..min(@device.blocks_stored * 512, @firmware.bytes.size)]
+  claim @server.stored <= @device.blocks_stored
+
+  // The rest say why. The server has a true record of what it sent.
+  claim @server.block_count == @firmware.block_count()
+  claim @server.known.answered <= @device.serial <= @frames.size
+  claim @server.known.pending == @frames[@server.known.answered..]
+  claim every frame in @frames { frame.is_within(@server.block_count) }
+
+  // The history leads to the bootloader's state, by way of a state that the server has confirmed.
+  claim @history.size == @device.serial + 1 and is_course(@history, @frames)
+  claim is_like(@history[@device.serial], @device) and @device.agrees_with(@firmware.bytes)
+  claim @server.known.confirmed.has(@history[@server.known.answered])
+  claim every reply in @replies { is_true(reply, @device.token, @history, @frames) }
+
+// Whether each state follows from the one before, by hearing the next frame or by missing it.
+spec fn is_course(history: [Unit], frames: [Frame]) -> Bool {
+  history.size <= frames.size + 1 and every at in 1..history.size {
+    history[at] == history[at - 1]
+      or reaction_to(history[at - 1], frames[at - 1])?.unit == history[at]
+  }
+}
+
+// Whether this reply says what the model did with the frame that it names.
+spec fn is_true(reply: [u8], token: [u8], history: [Unit], frames: [Frame]) -> Bool {
+  (serial, ack) = read_reply(reply, token) else return false
+  1 <= serial < history.size
+    and serial <= frames.size
+    and reaction_to(history[serial - 1], frames[serial - 1])
+      == Reaction { unit: history[serial], ack }
+}
+
+// `wire.parse_ack` for claims, which can't otherwise tell that it returns.
+fn read_reply(reply: [u8], token: [u8]) -> (u32, Ack)? { wire.parse_ack(reply, token) }
+
+// A course that passes through one of `starts` stays among the states that the server tracks.
+proof fn stays_reachable(
+  history: [Unit],
+  frames: [Frame],
+  starts: Set<Unit>,
+  start: Int,
+  end: Int,
+) {
+  require is_course(history, frames) and 0 <= start <= end < history.size
+  require starts.has(history[start])
+  decreases end
+  claim is_reachable(history[end], starts, frames[start..end])
+  claim history[end].behavior == history[start].behavior
+    and history[end].stored >= history[start].stored
+
+  if start < end { stays_reachable(history, frames, starts, start, end - 1) }
+}
+
+// Begins a download to a unit that behaves as `truth` does, and has accepted the offer.
+pub fn World.new(
+  behaviors: [Behavior],
+  truth: Behavior,
+  take firmware: Image,
+  token: [u8; 16],
+) -> World {
+  require behaviors.has(truth)
+  claim result.device.habits == habits_of(truth) and result.firmware == firmware
+
+  device = radio.take_offer(habits_of(truth), wire.offer_packet(token, firmware))
+    else panic("that's an offer")
+  server = Transfer(behaviors, firmware.block_count())
+  prove server.known.confirmed.has(Unit { behavior: truth })
+  World { firmware, server, device, frames: [], replies: [], history: [Unit { behavior: truth }] }
+}
+
+// The server takes its next step, having heard enough or waited too long.
+pub fn World.step(edit self) -> Step {
+  claim if result is :stop(:complete) { @device.flash == @firmware.bytes }
+  claim result is not :stop(:unexplained)
+  claim if result is :send(burst) {
+    burst.first_serial == (old @frames).size + 1 and @frames == old @frames + burst.frames
+  }
+
+  proof stays_reachable(
+    @history, @frames, @server.known.confirmed, @server.known.answered, @device.serial,
+  )
+  step = @server.next_step()
+  if step is :send(burst) { @frames.extend(burst.frames) }
+  step
+}
+
+// The frame with this serial number reaches the unit.
+pub fn World.deliver_frame(edit self, serial: u32) {
+  require 1 <= serial <= @frames.size
+
+  frame = @frames[serial - 1]
+  if serial <= @device.serial {
+    packet = wire.frame_packet(@device.token, serial, frame, @firmware)
+    prove packet.size >= 21
+      and packet[1..17] == @device.token
+      and packet.be32(17) == serial
+      and packet[0] != 7
+    if @device.hear(packet) is some(reply) { @replies.push(reply) }
+    return
+  }
+
+  spec known = @server.known
+  var unit = @history[@device.serial]
+  @history.grow_to(serial, unit)
+  prove is_course(@history, @frames) and @history[serial - 1] == unit
+  proof stays_reachable(@history, @frames, known.confirmed, known.answered, serial - 1)
+  spec at = serial - 1 - known.answered
+  prove known.pending[..at] == @frames[known.answered..serial - 1] and known.pending[at] == frame
+  prove belief.is_safe(known.confirmed, known.pending, at)
+  proof belief.losses_change_nothing(known.confirmed, known.pending, at)
+  prove known.possible.has(unit)
+
+  spec before = unit
+  answer = likeness.hear_alike(edit @device, edit unit, serial, frame, @firmware)
+  @history.push(unit)
+  prove reaction_to(before, frame)?.unit == unit
+  prove is_course(@history, @frames)
+  prove every earlier in @replies { is_true(earlier, @device.token, @history, @frames) }
+  if answer is some(reply) {
+    prove is_true(reply, @device.token, @history, @frames)
+    @replies.push(reply)
+  }
+}
+
+// The reply at this index reaches the server.
+pub fn World.deliver_reply(edit self, index: Size) {
+  require index < @replies.size
+
+  prove is_true(@replies[index], @device.token, @history, @frames)
+  (serial, ack) = read_reply(@replies[index], @device.token) else return
+  spec known = @server.known
+  proof if serial > known.answered {
+    stays_reachable(@history, @frames, known.confirmed, known.answered, serial - 1)
+    prove known.pending[..serial - 1 - known.answered] == @frames[known.answered..serial - 1]
+  }
+
+  @server.observe(serial, ack)
+  prove @server.known.confirmed.has(@history[@server.known.answered])
+  proof stays_reachable(
+    @history, @frames, @server.known.confirmed, @server.known.answered, @device.serial,
+  )
+}
