@@ -100,6 +100,9 @@ pub fn World.new(
   World { firmware, server, device, frames: [], replies: [], history: [Unit { behavior: truth }] }
 }
 
+// Returns the model's version of the state that the unit is in.
+pub fn World.unit(self) -> Unit { @history[@device.serial] }
+
 // The server takes its next step, having heard enough or waited too long.
 pub fn World.step(edit self) -> Step {
   claim if result is :stop(:complete) { @device.flash == @firmware.bytes }
@@ -132,7 +135,7 @@ pub fn World.deliver_frame(edit self, serial: u32) {
   }
 
   spec known = @server.known
-  var unit = @history[@device.serial]
+  var unit = @unit()
   @history.grow_to(serial, unit)
   prove is_course(@history, @frames) and @history[serial - 1] == unit
   proof stays_reachable(@history, @frames, known.confirmed, known.answered, serial - 1)

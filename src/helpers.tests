@@ -1,4 +1,6 @@
+import /proofs/world { World }
 import ./behavior { Behavior }
+import ./image
 import ./model { Block, Frame }
 
 pub const typical = Behavior { buffer: 4, ack_interval: 1, acks_discards: true, rollover: :zero }
@@ -7,3 +9,21 @@ pub fn numbered(position: Size, counter: u8) -> Frame { :block(Block { position,
 
 // A block from before the rollover.
 pub fn block(position: u8) -> Frame { numbered(position, position) }
+
+// No two blocks are alike, and the last is short.
+fn numbered_image(block_count: Int) -> List<u8> {
+  var bytes = List<u8>()
+  for position in 1..=block_count {
+    bytes.put_be32(u32(position))
+    bytes.grow_by(508, u8.wrap(position))
+  }
+
+  bytes.truncate(bytes.size - 100)
+  bytes
+}
+
+// The start of a download to the separate bootloader, with every behavior still possible.
+pub fn world_of(truth: Behavior, block_count: Size) -> World {
+  firmware = image.from_bytes(numbered_image(block_count)) else panic("that's a fair size")
+  World(behavior.catalog(), truth, firmware, [7; 16])
+}

@@ -1,34 +1,44 @@
 import random
+import /demo/radio { Radio }
+import /proofs/world { World }
 import ./behavior { Rollover }
-import ./helpers { typical }
+import ./helpers { typical, world_of }
 
-data Run { outcome: Outcome, transfer: Transfer, unit: Unit }
+data Run { outcome: Outcome, transfer: Transfer, device: Radio }
 
-// Runs a download to its end, and checks the rules at every frame.
+// Checks what any ending must satisfy, going by the bootloader's own flash.
+fn finish(download: World, truth: Behavior, outcome: Outcome) -> Run {
+  expect download.server.known.behaviors().has(truth)
+  expect download.firmware.bytes.starts_with(download.device.flash)
+  if outcome == :complete { expect download.device.flash == download.firmware.bytes }
+  Run { outcome, transfer: download.server, device: download.device }
+}
+
+// Runs a download to the separate bootloader, and checks the rules at every frame.
 fn run(
   truth: Behavior,
   block_count: Size,
   loses_frame: fn(Frame) -> Bool,
   loses_reply: fn() -> Bool,
 ) -> Run {
-  var transfer = Transfer(behavior.catalog(), block_count), unit = Unit { behavior: truth }
+  var download = world_of(truth, block_count)
   loop {
-    burst = match transfer.next_step() {
+    burst = match download.step() {
       :send(next) => next
-      :stop(outcome) => return Run { outcome, transfer, unit }
+      :stop(outcome) => return finish(download, truth, outcome)
     }
 
     for offset, frame in burst.frames {
-      expect not unit.misplaces(frame)
+      expect not download.unit().misplaces(frame)
       if loses_frame(frame) { continue }
-      reaction = unit.hear(frame)
-      unit = reaction.unit
-      if reaction.ack is some(ack) and not loses_reply() {
-        transfer.observe(u32(burst.first_serial + offset), ack)
+      next_reply = download.replies.size
+      download.deliver_frame(u32(burst.first_serial + offset))
+      if download.replies.size > next_reply and not loses_reply() {
+        download.deliver_reply(next_reply)
       }
     }
 
-    expect transfer.known.possible.has(unit)
+    expect download.server.known.possible.has(download.unit())
   }
 }
 
@@ -39,7 +49,7 @@ fn run_cleanly(truth: Behavior, block_count: Size) -> Run {
 test "a short image reaches any unit" (truth: Behavior) {
   block_count = each(1, 2, 20)
   ended = run_cleanly(truth, block_count)
-  expect ended.outcome == :complete and ended.unit.stored == block_count
+  expect ended.outcome == :complete and ended.device.blocks_stored == block_count
 }
 
 test "over a lossy link, only a quiet unit that wraps to one can be left unfinished" (
@@ -49,9 +59,9 @@ test "over a lossy link, only a quiet unit that wraps to one can be left unfinis
   var frame_luck = random.new(seed), reply_luck = random.new(seed + u64(1))
   ended = run(truth, 270, _ => frame_luck.below(4) == 0, () => reply_luck.below(4) == 0)
   if ended.outcome is :unresolved(_) {
-    expect not truth.acks_discards and truth.rollover == :one and ended.unit.stored == 255
+    expect not truth.acks_discards and truth.rollover == :one and ended.device.blocks_stored == 255
   } else {
-    expect ended.outcome == :complete and ended.unit.stored == 270
+    expect ended.outcome == :complete and ended.device.blocks_stored == 270
   }
 }
 
@@ -107,9 +117,9 @@ test "every unit gets past the rollover, but for the quiet ones that can't be to
   for truth in behavior.catalog() {
     ended = run_cleanly(truth, 260)
     if truth.rollover == :one and not truth.acks_discards and truth.buffer < 8 {
-      expect ended.outcome is :unresolved(_) and ended.unit.stored == 255
+      expect ended.outcome is :unresolved(_) and ended.device.blocks_stored == 255
     } else {
-      expect ended.outcome == :complete and ended.unit.stored == 260
+      expect ended.outcome == :complete and ended.device.blocks_stored == 260
       expect ended.transfer.known.behaviors().all(left => left.rollover == truth.rollover)
     }
   }
@@ -125,7 +135,7 @@ test "an image may end on either side of a rollover" {
 
   block_count = each(255, 256, 257, 510, 511, 512)
   ended = run_cleanly(truth, block_count)
-  expect ended.outcome == :complete and ended.unit.stored == block_count
+  expect ended.outcome == :complete and ended.device.blocks_stored == block_count
 }
 
 // Each unanswered poll once multiplied the states, until a slow unit could stall the server.
