@@ -48,9 +48,16 @@ fn firmware_of(block_count: Int) -> List<u8> {
   List.filled_by(block_count * 512 - 100, _ => u8(rng.below(256)))
 }
 
+fn unchanged(datagram: [u8]) -> List<List<u8>> { [datagram] }
+
 // Plays a unit until the server ends the download. `link` turns each datagram from the server into
-// those that the unit hears.
-fn download_over(unit: Str, habits: Habits, link: fn([u8]) -> List<List<u8>>) -> Radio {
+// those that the unit hears, and `link_back` does the same for the unit's replies.
+fn download_over(
+  unit: Str,
+  habits: Habits,
+  link: fn([u8]) -> List<List<u8>>,
+  link_back: fn([u8]) -> List<List<u8>> = unchanged,
+) -> Radio {
   var device = radio.take_offer(habits, get_offer(unit)) else panic("that isn't an offer")
   var outbox = Deque<List<u8>>()
   outbox.push_back(device.accept())
@@ -58,14 +65,16 @@ fn download_over(unit: Str, habits: Habits, link: fn([u8]) -> List<List<u8>>) ->
     incoming = send(unit, outbox.pop_front() else [], limit: 2s)
     if incoming.is_empty() { break }
     for datagram in link(incoming) {
-      if device.hear(datagram) is some(reply) { outbox.push_back(reply) }
+      if device.hear(datagram) is some(reply) {
+        for sent in link_back(reply) { outbox.push_back(sent) }
+      }
     }
   }
 
   device
 }
 
-fn download(unit: Str, habits: Habits) -> Radio { download_over(unit, habits, bytes => [bytes]) }
+fn download(unit: Str, habits: Habits) -> Radio { download_over(unit, habits, unchanged) }
 
 // Returns the lines that the server has printed, without the unit's address.
 fn news(since: scenarios.Checkpoint) -> List<Text> {
@@ -217,6 +226,26 @@ test "the image survives frames that are lost, or repeated a whole lap of the co
     })
 
     expect device.flash == firmware
+  })
+}
+
+test "the image survives replies that come late, twice or out of order" {
+  firmware = firmware_of(270)
+  with_server(firmware, () => {
+    since = checkpoint()
+    var rng = random.new(7), held = List<List<u8>>()
+    device = download_over("unit", Habits { ..typical, wraps_to: each(0, 1) }, unchanged, reply => {
+      held.push(reply)
+      if rng.below(3) == 0 { return [] }
+      if rng.below(3) == 0 { held.push(reply) }
+      rng.shuffle(edit held)
+      held.split_off(rng.below(held.size))
+    })
+
+    expect device.end_code == 0 and device.flash == firmware
+    rollover = if device.habits.wraps_to == 0 { "zero" } else { "one" }
+    expect news(since).last()
+      == "must be: buffer 4, acknowledges every 2, discards openly, wraps to {rollover}"
   })
 }
 

@@ -65,6 +65,70 @@ test "over a lossy link, only a quiet unit that wraps to one can be left unfinis
   }
 }
 
+// One direction of a link. It loses some datagrams, repeats some, and makes some wait for up to
+// `max_delay` of the server's steps. Those that are due together may arrive in any order.
+type Channel { luck: random.Rng, loss: Int, max_delay: Int, waiting: List<Parcel> = [] }
+data Parcel { id: Size, steps_left: Int }
+
+fn Channel.carry(edit self, id: Size) {
+  if @luck.below(100) < @loss { return }
+  copies = if @luck.below(4) == 0 { 2 } else { 1 }
+  for _ in 0..copies {
+    steps_left = if @luck.below(4) == 0 { @luck.below(@max_delay + 1) } else { 0 }
+    at = if @luck.below(8) == 0 { @luck.below(@waiting.size + 1) } else { @waiting.size }
+    @waiting.insert(at, Parcel { id, steps_left })
+  }
+}
+
+fn Channel.arrivals(edit self) -> List<Size> {
+  due = @waiting.filter(parcel => parcel.steps_left == 0).map(parcel => parcel.id)
+  @waiting.retain(parcel => parcel.steps_left > 0)
+  for edit parcel in @waiting { parcel.steps_left -= 1 }
+  due
+}
+
+fn run_over(truth: Behavior, block_count: Size, edit out: Channel, edit back: Channel) -> Run {
+  var download = world_of(truth, block_count)
+  loop {
+    match download.step() {
+      :send(burst) => for offset in 0..burst.frames.size { out.carry(burst.first_serial + offset) }
+      :stop(outcome) => return finish(download, truth, outcome)
+    }
+
+    first_reply = download.replies.size
+    for serial in out.arrivals() { download.deliver_frame(u32(serial)) }
+    for index in first_reply..download.replies.size { back.carry(index) }
+    for index in back.arrivals() { download.deliver_reply(index) }
+    expect download.server.known.possible.has(download.unit())
+  }
+}
+
+fn run_in_disorder(truth: Behavior, loss: Int, max_delay: Int, seed: u64) {
+  var out = Channel { luck: random.new(seed), loss, max_delay }
+  var back = Channel { luck: random.new(seed + 1), loss, max_delay }
+  ended = run_over(truth, 270, edit out, edit back)
+  if ended.outcome is :unresolved(hazard) {
+    expect not truth.acks_discards and truth.rollover == :one and ended.device.blocks_stored == 255
+    expect hazard.block == Block { position: 256, counter: 1 }
+  } else {
+    expect ended.outcome == :complete
+  }
+}
+
+test "a download finishes though frames and replies come late, twice or out of order" (
+  truth: Behavior,
+  seed: u32,
+) {
+  set_time_limit(120s)
+  (loss, max_delay) = each((0, 3), (10, 100))
+  run_in_disorder(truth, loss, max_delay, seed)
+}
+
+test "every behavior gets through a link that delays, repeats and reorders" {
+  set_time_limit(120s)
+  for seed, truth in behavior.catalog() { run_in_disorder(truth, 5, 5, u64(seed)) }
+}
+
 test "when every reply is lost, nothing is crossed out" {
   ended = run(typical, 10, _ => false, () => true)
   expect ended.outcome == :no_reply and ended.transfer.known.behaviors().size == 256
@@ -83,6 +147,18 @@ test "ignoring counter 0 looks the same as losing it, so counter 1 isn't risked"
   :unresolved(hazard) = ignores.outcome else panic("it should be unresolved")
   expect hazard.block == Block { position: 256, counter: 1 }
   expect hazard.victim.position_for(1) == 257
+}
+
+test "a unit that stops storing is only called unresolved if the next block's counter is in doubt" {
+  last = each(1, 254, 255, 256, 300)
+  truth = Behavior { ..typical, buffer: 1 }
+  ended = run(truth, 310, frame => frame is :block(block) and block.position > last, () => false)
+  expect ended.device.blocks_stored == last and ended.transfer.stored == last
+
+  // With a buffer of 1, both counters for block 256 are safe.
+  expect ended.outcome == :stalled
+  wide = run(typical, 310, frame => frame is :block(block) and block.position > last, () => false)
+  expect (wide.outcome is :unresolved(_)) == (last == 255)
 }
 
 test "a reply that no behavior explains stops the download" {
