@@ -20,14 +20,30 @@ fn Detail.value_in(self, candidate: Behavior) -> Text {
   }
 }
 
-// Lists every value that some remaining behavior has, so a lone value is a certain one.
+// Two behaviors are described alike only if they're the same.
+pub proof fn details_tell_apart(a: Behavior, b: Behavior) {
+  claim (a == b) == every detail: Detail { detail.value_in(a) == detail.value_in(b) }
+
+  prove (Detail.buffer.value_in(a) == Detail.buffer.value_in(b)) == (a.buffer == b.buffer)
+  prove (Detail.ack_interval.value_in(a) == Detail.ack_interval.value_in(b))
+    == (a.ack_interval == b.ack_interval)
+  prove (Detail.discards.value_in(a) == Detail.discards.value_in(b))
+    == (a.acks_discards == b.acks_discards)
+  prove (Detail.rollover.value_in(a) == Detail.rollover.value_in(b)) == (a.rollover == b.rollover)
+}
+
+// Returns every value that some remaining behavior has, so a lone value is a certain one.
+fn Detail.values_in(self, behaviors: Set<Behavior>) -> List<Text> {
+  claim every candidate in behaviors { result.has(@value_in(candidate)) }
+  claim every value in result {
+    any candidate in behaviors { @value_in(candidate) == value }
+  }
+
+  Set.of(behaviors.map(candidate => @value_in(candidate))).keys().sorted()
+}
+
 fn describe(behaviors: Set<Behavior>) -> Text {
-  Detail.all
-    .map(detail => {
-      values = Set.of(behaviors.map(candidate => detail.value_in(candidate))).keys().sorted()
-      "{detail.title} {values.join(" or ")}"
-    })
-    .join(", ")
+  Detail.all.map(detail => "{detail.title} {detail.values_in(behaviors).join(" or ")}").join(", ")
 }
 
 // Only the rollover decides where a block goes, so that's always the difference behind a hazard.
@@ -63,6 +79,8 @@ pub fn ending(download: Transfer, outcome: Outcome) -> Text {
 }
 
 pub fn verdict(behaviors: Set<Behavior>) -> Text {
+  claim result.starts_with("must be") == (behaviors.size == 1)
+
   match behaviors.size {
     0 => "is none of the described units"
     1 => "must be: {describe(behaviors)}"

@@ -1,4 +1,87 @@
-import ./helpers { typical }
+import random
+import ./helpers { typical, world_of }
+
+// Reads a verdict as an operator would, and returns the values that it gives for each detail.
+fn read_verdict(line: Str) -> List<Set<Text>> {
+  (_, rest) = line.cut_text(": ")
+  parts = (rest else "").split_text(", ").list()
+  expect parts.size == 4
+  titles = ["buffer ", "acknowledges every ", "discards ", "wraps to "]
+  List.filled_by(4, i => {
+    listed = parts[i].strip_prefix(titles[i]) else panic("{parts[i]} has the wrong title")
+    words = listed.split_text(" or ").map(word => "{word}")
+    expect Set.of(words).size == words.size
+    Set.of(words)
+  })
+}
+
+fn check_verdict(behaviors: Set<Behavior>) {
+  line = verdict(behaviors)
+  expect line.starts_with(
+    if behaviors.size == 1 { "must be: " } else { "is one of {behaviors.size}: " }
+  )
+  expect read_verdict(line) == [
+    Set.of(behaviors.map(left => "{left.buffer}")),
+    Set.of(behaviors.map(left => "{left.ack_interval}")),
+    Set.of(behaviors.map(left => if left.acks_discards { "openly" } else { "quietly" })),
+    Set.of(behaviors.map(left => if left.rollover is :zero { "zero" } else { "one" })),
+  ]
+}
+
+test "a verdict has the values of the remaining behaviors, and no others" (
+  first: Behavior,
+  others: List<Behavior>,
+) {
+  check_verdict(Set.of([first] + others))
+}
+
+test "a verdict is right for each behavior, alone and with any one detail in doubt" {
+  for one in behavior.catalog() {
+    check_verdict(Set.of([one]))
+    for other in behavior.catalog() {
+      agreements = [
+        one.buffer == other.buffer,
+        one.ack_interval == other.ack_interval,
+        one.acks_discards == other.acks_discards,
+        one.rollover == other.rollover,
+      ]
+      if agreements.count(agrees => agrees) == 3 { check_verdict(Set.of([one, other])) }
+    }
+  }
+}
+
+test "one behavior among many keeps its detail in doubt" (odd_one: Behavior) {
+  all = behavior.catalog()
+  check_verdict(Set.of(all.filter(other => other.buffer != odd_one.buffer) + [odd_one]))
+  check_verdict(Set.of(all.filter(other => other.rollover != odd_one.rollover) + [odd_one]))
+}
+
+test "what's reported during a download is true of every remaining model" (
+  truth: Behavior,
+  seed: u32,
+) {
+  var download = world_of(truth, 40), luck = random.new(seed)
+  while download.step() is :send(burst) {
+    for offset in 0..burst.frames.size {
+      if luck.below(5) > 0 { download.deliver_frame(u32(burst.first_serial + offset)) }
+    }
+
+    if download.replies.size > 0 and luck.below(5) > 0 {
+      download.deliver_reply(download.replies.size - 1)
+    }
+
+    known = download.server.known
+    left = Set.of(known.possible.map(unit => unit.behavior))
+    check_verdict(known.behaviors())
+
+    line = progress(download.server) else panic("the real unit's behavior is left")
+    [stored, count, pace] = line.replace(":", "").words().filter_map(word => word.to_int())
+      else panic("{line} should have three numbers")
+    expect known.possible.map(unit => Int(unit.stored)).min() == stored
+    expect stored <= download.device.blocks_stored
+    expect count == left.size and left.map(candidate => Int(candidate.buffer)).min() == pace
+  }
+}
 
 test "a verdict lists every value that's still possible" {
   other = Behavior { ..typical, buffer: 2, rollover: :one }
