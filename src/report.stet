@@ -64,6 +64,8 @@ pub fn progress(download: Transfer) -> Text? {
 }
 
 pub fn ending(download: Transfer, outcome: Outcome) -> Text {
+  claim result.starts_with("complete") == (outcome is :complete)
+
   blocks = download.block_count.with_noun("block", "blocks")
   stopped = "stopped after {download.stored} of {blocks}"
   match outcome {

@@ -22,6 +22,8 @@ fn Session.send(self, bytes: [u8]) { _ = Udp.reply(@socket, @unit, bytes) }
 
 // Returns the unit's next datagram, or none once the caller's deadline has passed.
 fn Session.receive(self) -> List<u8>? {
+  claim if result is not none { last Udp.receive returned :ok(_, from) and from == @unit }
+
   loop {
     var bytes = List<u8>()
     :ok(_, sender) = Udp.receive(@socket, edit bytes, wire.hello_size) else return none
@@ -75,6 +77,32 @@ fn Session.deliver(self, edit download: Transfer, settings: Settings) -> Outcome
 
 // Answers a HELLO. `name` stands for the unit in the output.
 pub fn run(unit: net.Peer, name: Str, settings: Settings) {
+  // It drives one Transfer as proofs/world.stet does.
+  claim Transfer.new.calls.size <= 1
+  claim before Transfer.new(behaviors, block_count) {
+    behaviors == settings.behaviors and block_count == settings.firmware.block_count()
+  }
+
+  // Each frame that it builds is one that was planned, under the serial number that it was given.
+  claim before wire.frame_packet(_, serial, frame, firmware) {
+    firmware == settings.firmware
+      and last Transfer.next_step returned :send(burst)
+      and burst.frames.get(serial - burst.first_serial) == frame
+  }
+
+  // Only a reply is observed, and only the Transfer's own outcome is announced.
+  claim before Transfer.observe(_, serial, ack) {
+    last wire.parse_ack returned some(reply) and reply == (serial, ack)
+  }
+
+  claim before wire.end_packet(_, outcome) {
+    last Transfer.next_step returned :stop(ended) and ended == outcome
+  }
+
+  claim before report.ending(_, outcome) {
+    last Transfer.next_step returned :stop(ended) and ended == outcome
+  }
+
   // If there's no socket to spare, the unit will say HELLO again.
   socket = net.listen_udp(settings.host, 0) catch e { return Log.line("can't serve {name}: {e}") }
   session = Session { socket, unit, name, token: Random.bytes(wire.token_size) }

@@ -81,5 +81,7 @@ pub fn parse_ack(bytes: [u8], token: [u8]) -> (u32, Ack)? {
 }
 
 pub fn end_packet(token: [u8], outcome: Outcome) -> List<u8> {
+  claim (result == [7] + token + [0]) == (outcome is :complete)
+
   header(:end, token) + [end_code(outcome)]
 }
