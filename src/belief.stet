@@ -140,6 +140,12 @@ fn after_reply(units: Set<Unit>, frame: Frame, ack: Ack) -> Set<Unit> {
   }
 
   reactions = units.map(unit => unit.hear(frame))
+
+  // Without this step, the proof needs the longer search.
+  prove every reaction in reactions {
+    any before in units { reaction_to(before, frame) == reaction }
+  }
+
   Set.of(reactions.filter(reaction => reaction.ack == ack).map(reaction => reaction.unit))
 }
 
