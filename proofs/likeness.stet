@@ -65,7 +65,7 @@ pub fn hear_alike(
     none => result is none
   }
 
-  proof counters_agree(unit.behavior)
+  // The bootloader reads the packet as the frame that it was made from.
   packet = wire.frame_packet(device.token, serial, frame, firmware)
   prove packet.size >= 21 and packet[1..17] == device.token and packet.be32(17) == serial
   prove match frame {
@@ -75,6 +75,8 @@ pub fn hear_alike(
     :poll => packet[0] == 5
   }
 
+  // Both discard the block, or both take it for the right position and gain no other.
+  proof counters_agree(unit.behavior)
   spec taken = if frame is :block(block) { unit.position_for(block.counter) } else { none }
   prove if frame is :block(block) {
     if taken is none {
@@ -95,6 +97,7 @@ pub fn hear_alike(
     device.has(position) == (before.has(position) or taken == position)
   }
 
+  // So they have stored as many blocks, which decides whether they reply, and with what.
   prove if taken is none {
     device.blocks_stored == before.blocks_stored and reaction.unit.stored == unit.stored
   }

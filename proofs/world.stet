@@ -124,6 +124,8 @@ pub fn World.deliver_frame(edit self, serial: u32) {
   require 1 <= serial <= @frames.size
 
   frame = @frames[serial - 1]
+
+  // The bootloader ignores a frame that's repeated or overtaken.
   if serial <= @device.serial {
     packet = wire.frame_packet(@device.token, serial, frame, @firmware)
     prove packet.size >= 21
@@ -134,6 +136,7 @@ pub fn World.deliver_frame(edit self, serial: u32) {
     return
   }
 
+  // The unit missed the frames in between, so it's in a state that this one was checked against.
   spec known = @server.known
   var unit = @unit()
   @history.grow_to(serial, unit)
@@ -145,6 +148,7 @@ pub fn World.deliver_frame(edit self, serial: u32) {
   proof belief.losses_change_nothing(known.confirmed, known.pending, at)
   prove known.possible.has(unit)
 
+  // The history grows by one true step, which leaves the earlier replies true.
   spec before = unit
   answer = likeness.hear_alike(edit @device, edit unit, serial, frame, @firmware)
   @history.push(unit)
@@ -161,6 +165,7 @@ pub fn World.deliver_frame(edit self, serial: u32) {
 pub fn World.deliver_reply(edit self, index: Size) {
   require index < @replies.size
 
+  // The unit's real state gave this reply, so that state explains it.
   prove is_true(@replies[index], @device.token, @history, @frames)
   (serial, ack) = read_reply(@replies[index], @device.token) else return
   spec known = @server.known

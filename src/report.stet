@@ -23,13 +23,6 @@ fn Detail.value_in(self, candidate: Behavior) -> Text {
 // Two behaviors are described alike only if they're the same.
 pub proof fn details_tell_apart(a: Behavior, b: Behavior) {
   claim (a == b) == every detail: Detail { detail.value_in(a) == detail.value_in(b) }
-
-  prove (Detail.buffer.value_in(a) == Detail.buffer.value_in(b)) == (a.buffer == b.buffer)
-  prove (Detail.ack_interval.value_in(a) == Detail.ack_interval.value_in(b))
-    == (a.ack_interval == b.ack_interval)
-  prove (Detail.discards.value_in(a) == Detail.discards.value_in(b))
-    == (a.acks_discards == b.acks_discards)
-  prove (Detail.rollover.value_in(a) == Detail.rollover.value_in(b)) == (a.rollover == b.rollover)
 }
 
 // Returns every value that some remaining behavior has, so a lone value is a certain one.
