@@ -5,6 +5,7 @@
 - **Does a unit say so when it discards a block?** SPEC.md is silent, so both habits are modeled. A quiet discard looks just like a lost block, so such a unit can't always be identified, or finished.
 - **Is 8 blocks really the largest buffer?** SPEC.md gives no range. Safety is judged against the described behaviors, and the rollover probe relies on this bound: a quiet unit with a larger buffer that wraps to zero would misplace it.
 - **When is there "no safe next step"?** Repeating a block that the unit ignores is always harmless. We count a step as used up once it has been tried 16 times without progress.
+- **Does rule 2 cover a reply that's overtaken?** One that arrives after the reply to a later frame is treated as lost, so a behavior that only it would have crossed out stays. That's safe, but can leave a verdict wider than it might be. Using it would mean keeping and replaying the frames that are already accounted for.
 
 ## Rules that must always hold
 1. A lost reply alone never eliminates a possible behavior. Nor does a lost block: what the unit really is never gets crossed out.
@@ -17,7 +18,10 @@
 ## Other rules
 - An offer lapses after 5 timeouts.
 - After a timeout the server sends only a poll. It gives up once 30 such polls in a row have gone unanswered.
-- A download stops after 16 answered bursts in a row with no new block stored.
+- A download stops after 16 answered bursts in a row with no new block stored. It's called unresolved if a remaining model expects the next block under a counter that isn't safe, and stalled otherwise.
+- The count in "at block N" and "stopped after N" is of the blocks that the unit has surely stored. It may have more, if its last replies were lost.
+- With `--rollover`, the report speaks only of the behaviors that wrap that way, so a unit that wraps the other way may be called none of the described units.
+- A download ignores datagrams from any address or port but the one that said HELLO, even if they have the token.
 - One address gets 200 offers at once, and then 20 a second. Other hellos are ignored.
 - The image is read once, at the start. Nothing is remembered between downloads, so a new one begins at block 1 with every behavior possible.
 - SIGTERM abandons downloads at once, with no END or report, and exits with 0. A bad option or image exits with 2, and a socket that fails with 1.

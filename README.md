@@ -35,17 +35,33 @@ Add `--loss 20` to the unit for a bad link. Add `--quiet`, and the server stops 
 | `--rollover zero` or `one` | Finishes units like the one above, if you know their rollover. The server takes your word for it, so a wrong answer can misplace blocks. |
 
 ## What's proved
-These hold whichever frames and replies are lost:
+**Over a whole download** (proofs/world.stet). This joins the server's logic and packets to a separately written bootloader (demo/radio.stet). It holds for every image and every described behavior that `--rollover` hasn't ruled out, however frames and replies are lost, delayed, repeated or reordered, and whenever the server times out:
 
-- Sending and timing out cross nothing out. A reply keeps exactly the states that could have given it, and a stale or repeated one changes nothing.
-- No burst that's planned has a block that a remaining model would store at the wrong position, and none is planned once no model is left.
-- A download is called complete only if every remaining model has stored every block.
-- When it stops as unresolved, a remaining model really would misplace the block that was withheld.
+- What the unit really is never gets crossed out.
+- Its flash always holds the start of the image, byte for byte.
+- The download is called complete only if its flash holds the whole image.
+
+**At each step,** whatever the unit replies:
+
+- Sending and timing out cross nothing out. A reply keeps exactly the states that could have given it. One that's repeated, or overtaken by a reply to a later frame, changes nothing.
+- No burst has a block that a remaining model would store at the wrong position, or one that the image lacks. None is sent once no model is left.
+- Apart from the polls that follow a timeout, each burst has the next block under every counter that a remaining model expects, unless one might misplace it.
+- After 16 such bursts with no block stored, the download stops. It's called unresolved if one of those counters isn't safe, and stalled otherwise. It's given up for silence after exactly 30 polls.
+- An unresolved download names the block that's needed next. One remaining model expects it under the counter that's named, and another, which wraps the other way, would misplace it.
+- No replies can keep the server sending forever.
+
+**Around those steps:**
+
+- A session takes datagrams only from its unit's address. It builds packets only for planned frames, under their own serial numbers.
+- END has code 0, and the ending begins with "complete", just when the download was called complete.
+- The values that a verdict lists for each detail are those of the remaining behaviors, and it says "must be" just when one is left.
+
+The proofs are about calls that return, so they don't rule out a panic, which would end that one download. They take the bootloader in demo/ for a real unit, and assume that every reply with the token came from it undamaged. Nothing here has met real hardware.
 
 ## What's only tested
-- That the models match PROTOCOL.md, by downloads to a separately written bootloader (demo/radio.stet).
-- That planned bursts and replies go over the wire intact, with many units at once and the largest image.
-- That the probes identify units and speed downloads up, and that downloads finish or stop when they should.
-- That the report lists just the values that remain.
+- That the session sends every packet that it builds, passes on the replies that it gets, and waits as long as it should. This includes many units at once, and the largest image.
+- The handshake, the offer's checksum, the limit on offers, the options (including which behaviors `--rollover` keeps), and END's other codes.
+- That the probes identify units and speed downloads up, and that downloads do finish. All 256 behaviors are run against the separate bootloader, on a clean link and on one that loses, delays, repeats and reorders.
+- The report's wording, and the numbers in its lines. Generated verdicts and progress lines are read back and compared with the remaining models.
 
-None of this covers a unit outside the described behaviors. It's reported as soon as its replies fit no model, but until then it's taken for a described one, and could misplace a block. The offer's checksum lets it refuse such an image.
+The promises about the unit's flash don't cover one outside the described behaviors. It's reported as soon as its replies fit no model, but until then it's taken for a described one, and could misplace a block. The offer's checksum lets it refuse such an image.
