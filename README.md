@@ -54,7 +54,7 @@ Add `--loss 20` to the unit for a bad link. Add `--quiet`, and the server stops 
 
 - A session takes datagrams only from its unit's address. It builds packets only for planned frames, under their own serial numbers.
 - END has code 0, and the ending begins with "complete", just when the download was called complete.
-- The values that a verdict lists for each detail are those of the remaining behaviors, and it says "must be" just when one is left.
+- The values that are gathered for a verdict are exactly those of the behaviors that it's given, and it says "must be" just when there's one. Putting those values into its line is only tested.
 
 The proofs are about calls that return, so they don't rule out a panic, which would end that one download. They take the bootloader in demo/ for a real unit, and assume that every reply with the token came from it undamaged. Nothing here has met real hardware.
 

@@ -77,6 +77,8 @@ fn Session.deliver(self, edit download: Transfer, settings: Settings) -> Outcome
 
 // Answers a HELLO. `name` stands for the unit in the output.
 pub fn run(unit: net.Peer, name: Str, settings: Settings) {
+  claim never uses Udp.receive except [Session.receive]
+
   // It drives one Transfer as proofs/world.stet does.
   claim Transfer.new.calls.size <= 1
   claim before Transfer.new(behaviors, block_count) {
