@@ -306,6 +306,19 @@ test "a silent unit is polled 30 times, a timeout apart, and is then sent END wi
   })
 }
 
+// At 1200 baud a block takes about 4.5 s, so a burst of 8 outlasts 30 polls.
+test "a unit on a slow link isn't given up on while it acknowledges each block" {
+  firmware = firmware_of(40)
+  with_server(firmware, () => {
+    device = download_over("unit", Habits { ..typical, buffer: 8, ack_every: 1 }, bytes => {
+      if bytes[0] == 4 { wait(4500ms) }
+      [bytes]
+    })
+
+    expect device.end_code == 0 and device.flash == firmware
+  })
+}
+
 test "a unit that stores nothing gets 16 bursts, and is then sent END with code 2" {
   with_server("firmware", () => {
     since = checkpoint()
