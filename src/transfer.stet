@@ -95,6 +95,9 @@ pub fn Transfer.observe(edit self, serial: u32, ack: Ack) {
   claim @known.has_learned(old @known, serial, ack)
   claim identical(self, Transfer { ..old self, known: @known })
 
+  // No poll that was sent before a new reply counts toward giving up for silence.
+  claim if @known.answered > old @known.answered { @polls == 0 }
+
   @known.observe(serial, ack)
 }
 

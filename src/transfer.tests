@@ -129,6 +129,38 @@ test "every behavior gets through a link that delays, repeats and reorders" {
   for seed, truth in behavior.catalog() { run_in_disorder(truth, 5, 5, u64(seed)) }
 }
 
+type Timeouts = Int where 1 <= it <= 40
+
+// The link loses nothing, and frames queue behind each block, which takes `block_time` to cross.
+test "however slow the link, a unit is given up on just when 30 polls bring no word from it" (
+  truth: Behavior,
+  block_time: Timeouts,
+) {
+  var download = world_of(truth, 24), heard = 0, airtime = 0, polls_since_reply = 0
+  loop {
+    step = download.step()
+    expect (step == :stop(:no_reply)) == (polls_since_reply == 30)
+    if step is :stop(outcome) {
+      expect outcome is :complete | :no_reply
+      return
+    }
+
+    if step is :send(burst) and burst.frames == [:poll] { polls_since_reply += 1 }
+    airtime += 1
+    while heard < download.frames.size
+        and (download.frames[heard] is :poll or airtime >= block_time) {
+      heard += 1
+      airtime = 0
+      next_reply = download.replies.size
+      download.deliver_frame(u32(heard))
+      if download.replies.size > next_reply {
+        download.deliver_reply(next_reply)
+        polls_since_reply = 0
+      }
+    }
+  }
+}
+
 test "when every reply is lost, nothing is crossed out" {
   ended = run(typical, 10, _ => false, () => true)
   expect ended.outcome == :no_reply and ended.transfer.known.behaviors().size == 256
