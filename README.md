@@ -31,7 +31,7 @@ Add `--loss 20` to the unit for a bad link. Add `--quiet`, and the server stops 
 |-|-|
 | `--listen HOST:PORT` | Where units say hello. Each download then gets a port of its own. Anyone who can reach these can fetch the image. |
 | `--image FILE` | The firmware, from 1 byte to 64 MiB. |
-| `--timeout TIME` | How long to wait for a reply. The default is `1s`. |
+| `--timeout TIME` | How long to wait for a reply. The default is `1s`. A unit may stay silent for a whole burst, so on a slow link, 30 timeouts must be enough to send a dozen blocks. |
 | `--rollover zero` or `one` | Finishes units like the one above, if you know their rollover. The server takes your word for it, so a wrong answer can misplace blocks. |
 
 ## What's proved
@@ -46,7 +46,7 @@ Add `--loss 20` to the unit for a bad link. Add `--quiet`, and the server stops 
 - Sending and timing out cross nothing out. A reply keeps exactly the states that could have given it. One that's repeated, or overtaken by a reply to a later frame, changes nothing.
 - No burst has a block that a remaining model would store at the wrong position, or one that the image lacks. None is sent once no model is left.
 - Apart from the polls that follow a timeout, each burst has the next block under every counter that a remaining model expects, unless one might misplace it.
-- After 16 such bursts with no block stored, the download stops. It's called unresolved if one of those counters isn't safe, and stalled otherwise. It's given up for silence after exactly 30 polls.
+- After 16 such bursts with no block stored, the download stops. It's called unresolved if one of those counters isn't safe, and stalled otherwise. It's given up for silence after exactly 30 polls with no new reply.
 - An unresolved download names the block that's needed next. One remaining model expects it under the counter that's named, and another, which wraps the other way, would misplace it.
 - No replies can keep the server sending forever.
 

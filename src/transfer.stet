@@ -45,7 +45,7 @@ pub type Transfer {
   pub readonly stored: Size = 0,  // as of the latest step
   plan: Planner,
   attempts: Int = 0,  // bursts since `stored` last grew
-  polls: Int = 0,     // polls since the latest burst
+  polls: Int = 0,     // polls since the latest burst or new reply
 }
   claim 0 <= @attempts <= max_attempts and 0 <= @polls <= max_polls
   // No remaining model has fewer blocks than `stored`, is a lap ahead of it, or is past the image.
@@ -93,12 +93,15 @@ spec fn Transfer.is_out_of_tries(self) -> Bool {
 
 pub fn Transfer.observe(edit self, serial: u32, ack: Ack) {
   claim @known.has_learned(old @known, serial, ack)
-  claim identical(self, Transfer { ..old self, known: @known })
+  claim identical(self, Transfer { ..old self, known: @known, polls: @polls })
 
   // No poll that was sent before a new reply counts toward giving up for silence.
-  claim if @known.answered > old @known.answered { @polls == 0 }
+  claim @polls == if @known.answered > old @known.answered { 0 } else { old @polls }
+  claim @work_left() <= (old self).work_left()
 
+  answered = @known.answered
   @known.observe(serial, ack)
+  if @known.answered > answered { @polls = 0 }
 }
 
 // Whether a remaining model expects the block at `position` under a counter that isn't safe.
@@ -143,10 +146,14 @@ fn Transfer.send(edit self, proposed: [Frame]) -> Step {
   :send(Burst { first_serial, frames })
 }
 
-// The most steps that can still send anything, whatever the unit replies.
-pub spec fn Transfer.steps_left(self) -> Int {
-  tries_left = (@block_count - @stored) * (max_attempts + 1) + max_attempts - @attempts
-  tries_left * (max_polls + 1) + max_polls - @polls
+// The most bursts that can still be sent, the most replies that this one can still wait for, and
+// the polls left for the next of those. Each step that sends makes this smaller, no reply makes it
+// larger, and no part goes below 0, so every download ends.
+pub spec fn Transfer.work_left(self) -> (Int, Int, Int) {
+  bursts = (@block_count - @stored) * (max_attempts + 1) + max_attempts - @attempts
+  last_block =
+    @known.pending.find_last_where(frame => frame is :block(_)) else return (bursts, 0, 0)
+  (bursts, last_block + 1, max_polls - @polls)
 }
 
 // Call this at the start, and then whenever the transfer stops waiting or the wait times out.
@@ -166,7 +173,10 @@ pub fn Transfer.next_step(edit self) -> Step {
 
   // It only sends blocks that the image has, and can't go on sending forever.
   claim if result is :send(burst) {
-    0 <= @steps_left() < (old self).steps_left()
+    @work_left() < (old self).work_left()
+      and @work_left().0 >= 0
+      and @work_left().1 >= 0
+      and @work_left().2 >= 0
       and every frame in burst.frames { frame.is_within(@block_count) }
   }
 
