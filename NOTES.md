@@ -22,6 +22,6 @@
 - The count in "at block N" and "stopped after N" is of the blocks that the unit has surely stored. It may have more, if its last replies were lost.
 - With `--rollover`, the report speaks only of the behaviors that wrap that way, so a unit that wraps the other way may be called none of the described units.
 - A download ignores datagrams from any address or port but the one that said HELLO, even if they have the token.
-- One address gets 200 offers at once, and then 20 a second. Other hellos are ignored.
+- One address gets 200 offers at once, and then 20 a second, and has at most 300 offers and downloads open. Other hellos are ignored, so those units wait their turn.
 - The image is read once, at the start. Nothing is remembered between downloads, so a new one begins at block 1 with every behavior possible.
 - SIGTERM abandons downloads at once, with no END or report, and exits with 0. A bad option or image exits with 2, and a socket that fails with 1.

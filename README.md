@@ -60,7 +60,7 @@ The proofs are about calls that return, so they don't rule out a panic, which wo
 
 ## What's only tested
 - That the session sends every packet that it builds, passes on the replies that it gets, and waits as long as it should. This includes many units at once, and the largest image.
-- The handshake, the offer's checksum, the limit on offers, the options (including which behaviors `--rollover` keeps), and END's other codes.
+- The handshake, the offer's checksum, the limits on each address, the options (including which behaviors `--rollover` keeps), and END's other codes.
 - That the probes identify units and speed downloads up, and that downloads do finish. All 256 behaviors are run against the separate bootloader, on a clean link and on one that loses, delays, repeats and reorders.
 - The report's wording, and the numbers in its lines. Generated verdicts and progress lines are read back and compared with the remaining models.
 

@@ -6,13 +6,16 @@ import net
 import serving
 import tasks
 import server/rate
+import server/slots
 import ./behavior { Rollover }
 import ./image
 import ./session { Settings }
 import ./wire
 
-// Each HELLO holds a socket for a few seconds, so one address mustn't be able to take them all.
+// Each offer and download holds a socket and a worker, so one address mustn't be able to take them
+// all. There are 512 workers under the usual limit of 1,024 descriptors.
 const hellos = rate.Rate { name: "hellos", n: 20, per: 1s, burst: 200 }
+const sessions = slots.Limit { name: "sessions", max_per_key: 300 }
 
 type Timeout = Duration where it >= 1ms, "must be at least 1ms"
 
@@ -37,7 +40,10 @@ fn next_hello(socket: net.Socket) -> tasks.Next<net.Peer> {
 
 fn greet(unit: net.Peer, settings: Settings) {
   endpoint = unit.endpoint() else panic("a UDP sender has an address")
-  if rate.spend(hellos, "{endpoint.address}", 1) { session.run(unit, "{endpoint}", settings) }
+  address = "{endpoint.address}"
+  _ = slots.try_run(sessions, address, () => {
+    if rate.spend(hellos, address, 1) { session.run(unit, "{endpoint}", settings) }
+  })
 }
 
 // Returns true if it was canceled, and false if the socket failed.

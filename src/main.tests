@@ -125,13 +125,29 @@ fn count_offers(crowd: Str, size: Int) -> Int {
   offers.count(offer => not offer.is_empty())
 }
 
-test "one address can't take every socket, but gets 20 more offers a second" {
+test "one address gets 200 offers at once, and then 20 a second" {
   with_server("firmware", () => {
     expect count_offers("first", 220) == 200
     wait(900ms)
     expect count_offers("second", 50) == 20
     wait(1900ms)
     expect count_offers("third", 50) == 40
+  })
+}
+
+test "one address has 300 downloads at most, and its next unit is served once one ends" {
+  with_server("firmware", () => {
+    tokens = tasks.map_index(300, i => {
+      wait(50ms * i)
+      token = get_token("unit-{i}")
+      expect send("unit-{i}", packet(3, token, []))[0] == 4 and send("unit-{i}", [])[0] == 5
+      token
+    })
+
+    expect count_offers("early", 10) == 0
+    _ = send("unit-299", packet(6, tokens[299], [0, 0, 0, 2, 1, 1]))
+    expect download("next", typical).has_image()
+    expect count_offers("late", 10) == 1
   })
 }
 
