@@ -233,6 +233,24 @@ test "every unit gets past the rollover, but for the quiet ones that can't be to
   }
 }
 
+test "a quiet unit with the largest buffer is finished, even if that buffer never showed" {
+  truth = Behavior { ..typical, buffer: 8, acks_discards: false, rollover: :one }
+  var highest = 0, lost = 0
+  ended = run(
+    truth,
+    260,
+    frame => {
+      :block(block) = frame else return false
+      is_deepest_probe = block.position == highest + 8 and block.position < 248
+      if is_deepest_probe { lost += 1 } else { highest = max(highest, block.position) }
+      is_deepest_probe
+    },
+    () => false,
+  )
+
+  expect lost <= 5 and ended.outcome == :complete
+}
+
 test "an image may end on either side of a rollover" {
   truth = Behavior {
     ..typical,
