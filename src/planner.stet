@@ -165,6 +165,15 @@ fn total_survivors(known: Belief, proposed: [Frame]) -> Int {
   total
 }
 
+// Whether the image reaches the rollover, and the unit may be one that only the probe can finish.
+spec fn may_need_rollover_probe(known: Belief, block_count: Size) -> Bool {
+  block_count >= 256
+    and (any unit in known.confirmed { unit.behavior.rollover is :zero })
+    and any unit in known.confirmed {
+      unit.behavior.rollover is :one and not unit.behavior.acks_discards
+    }
+}
+
 pub type Planner { tried: Set<Probe> }
 
 pub fn Planner.new() -> Planner { Planner { tried: Set() } }
@@ -182,6 +191,15 @@ pub fn Planner.propose(
   claim offers(result, known, known.stored() + 1)
   claim every frame in result {
     frame.is_within(min(known.stored() + max_buffer, block_count))
+  }
+
+  // It never lets the one chance to finish such a unit go by.
+  claim if may_need_rollover_probe(known, block_count) and known.stored() < 256 - max_buffer {
+    every frame in result { frame.is_within(256 - max_buffer) }
+  }
+
+  claim if may_need_rollover_probe(known, block_count) and known.stored() == 256 - max_buffer {
+    result.first() == :block(Block { position: 256, counter: 1 })
   }
 
   // A probe that taught nothing was either lost or quietly discarded. It's worth another try, but

@@ -251,6 +251,32 @@ test "a quiet unit with the largest buffer is finished, even if that buffer neve
   expect lost <= 5 and ended.outcome == :complete
 }
 
+type Percent = Int where 0 <= it <= 100
+
+// Blocks that skip ahead have a rate of loss of their own, since a link could lose just those.
+test "a unit with the largest buffer is finished whatever is lost, so long as block 256 isn't" (
+  habits: Behavior,
+  early_loss: Percent,
+  seed: u32,
+) {
+  set_time_limit(120s)
+  var frame_luck = random.new(seed), reply_luck = random.new(seed + u64(1)), highest = 0
+  ended = run(
+    Behavior { ..habits, buffer: max_buffer },
+    260,
+    frame => {
+      :block(block) = frame else return frame_luck.below(4) == 0
+      if block.position == 256 { return false }
+      is_lost = frame_luck.below(100) < if block.position > highest + 1 { early_loss } else { 20 }
+      if not is_lost { highest = max(highest, block.position) }
+      is_lost
+    },
+    () => reply_luck.below(4) == 0,
+  )
+
+  expect ended.outcome == :complete
+}
+
 test "an image may end on either side of a rollover" {
   truth = Behavior {
     ..typical,
