@@ -18,6 +18,7 @@
 ## Other rules
 - An offer lapses after 5 timeouts.
 - After a timeout the server sends only a poll. It gives up once it has sent 30 such polls in a row with no new reply to any frame. A repeated or overtaken reply isn't new.
+- While a quiet unit's rollover is in doubt, the download pauses at block 248 and sends the rollover probe: block 256 under counter 1, three times over.
 - A download stops after 16 answered bursts in a row with no new block stored. It's called unresolved if a remaining model expects the next block under a counter that isn't safe, and stalled otherwise.
 - The count in "at block N" and "stopped after N" is of the blocks that the unit has surely stored. It may have more, if its last replies were lost.
 - With `--rollover`, the report speaks only of the behaviors that wrap that way, so a unit that wraps the other way may be called none of the described units.

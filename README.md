@@ -25,7 +25,7 @@ The server prints these lines, each after the unit's address:
     complete: 586 blocks in 100 bursts, with 2 sent again
     must be: buffer 6, acknowledges every 3, discards openly, wraps to one
 
-Add `--loss 20` to the unit for a bad link. Add `--quiet`, and the server stops after block 255 and names the rollover as unresolved. That unit ignores counter 0 in silence, which looks just like loss, and counter 1 would land in the wrong place on a unit that wraps to zero. The same goes for every quiet unit that wraps to one and has a buffer under 8.
+Add `--loss 20` to the unit for a bad link. Add `--quiet`, and the server stops after block 255 and names the rollover as unresolved. That unit ignores counter 0 in silence, which looks just like loss, and counter 1 would land in the wrong place on a unit that wraps to zero. The same goes for every quiet unit that wraps to one and has a buffer under 8. One with a buffer of 8 is finished by a probe that's only safe at block 248, unless the link loses all three copies of it.
 
 | Option | Meaning |
 |-|-|
@@ -61,7 +61,7 @@ The proofs are about calls that return, so they don't rule out a panic, which wo
 ## What's only tested
 - That the session sends every packet that it builds, passes on the replies that it gets, and waits as long as it should. This includes many units at once, and the largest image.
 - The handshake, the offer's checksum, the limits on each address, the options (including which behaviors `--rollover` keeps), and END's other codes.
-- That the probes identify units and speed downloads up, and that downloads do finish. All 256 behaviors are run against the separate bootloader, on a clean link and on one that loses, delays, repeats and reorders.
+- That the probes identify units and speed downloads up, and that downloads do finish. (It is proved that the planner never skips the probe at block 248.) All 256 behaviors are run against the separate bootloader, on a clean link and on one that loses, delays, repeats and reorders.
 - The report's wording, and the numbers in its lines. Generated verdicts and progress lines are read back and compared with the remaining models.
 
 The promises about the unit's flash don't cover one outside the described behaviors. It's reported as soon as its replies fit no model, but until then it's taken for a described one, and could misplace a block. The offer's checksum lets it refuse such an image.

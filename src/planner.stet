@@ -4,6 +4,11 @@ import ./behavior { max_buffer, rollover_position }
 import ./belief { Belief }
 import ./model { Ack, Block, Frame, Unit }
 
+// A quiet unit that wraps to one can only show it by taking block 256 under counter 1, which one
+// that wraps to zero would take for block 257. So that probe works at just one point: when the
+// largest buffer reaches block 256 and no further. A quiet unit can never rule that buffer out.
+const rollover_probe_point = rollover_position - max_buffer
+
 // The chance to send the rollover probe passes with its burst, so it's sent several times over.
 const rollover_probe_copies = 3
 
@@ -53,72 +58,48 @@ fn burst_through(known: Belief, last: Int) -> List<Frame> {
   frames
 }
 
-// A quiet unit that wraps to one can only show it by taking block 256 under counter 1, which one
-// that wraps to zero would take for block 257. So that's safe at just one point: when the buffer
-// reaches block 256 and no further. Returns how many blocks are stored then, if the probe is called
-// for.
-fn rollover_probe_point(known: Belief, block_count: Size) -> Int? {
-  is_needed = block_count >= rollover_position
-    and numberings(known, rollover_position).size > 1
-    and known.confirmed.any(unit => not unit.behavior.acks_discards)
-  buffer = window(known)
-  if is_needed and buffer == largest_buffer(known) { rollover_position - buffer } else { none }
-}
+// Sends the next window of blocks, up to the one at `last`.
+fn steady_burst(known: Belief, last: Size) -> List<Frame> {
+  claim if known.stored() < last { offers(result, known, known.stored() + 1) }
+  claim every frame in result { frame.is_within(min(known.stored() + max_buffer, last)) }
 
-// Sends the next window of blocks, but doesn't run past the rollover probe's point.
-fn steady_burst(known: Belief, block_count: Size) -> List<Frame> {
-  claim if known.stored() < block_count { offers(result, known, known.stored() + 1) }
-  claim every frame in result {
-    frame.is_within(min(known.stored() + max_buffer, block_count))
-  }
-
-  stored = known.stored()
-  last = min(stored + window(known), block_count)
-  match rollover_probe_point(known, block_count) {
-    some(point) if stored < point => burst_through(known, min(last, point))
-    some(point) if stored == point => {
-      probe = Frame.block(Block { position: rollover_position, counter: 1 })
-      List.filled(rollover_probe_copies, probe) + burst_through(known, last)
-    }
-    else => burst_through(known, last)
-  }
+  burst_through(known, min(known.stored() + window(known), last))
 }
 
 type Probe =
   | early(Int)  // the block this far ahead goes first, and only a buffer of that size can hold it
   | repeat      // a stored block goes again, and every unit discards it
 
-spec fn Probe.fits(self, stored: Int, block_count: Int) -> Bool {
+spec fn Probe.fits(self, stored: Int, last: Int) -> Bool {
   match self {
-    :early(depth) => 2 <= depth <= min(max_buffer, block_count - stored)
-    :repeat => 0 < stored < block_count
+    :early(depth) => 2 <= depth <= min(max_buffer, last - stored)
+    :repeat => 0 < stored < last
   }
 }
 
-fn Probe.burst(self, known: Belief, block_count: Size) -> List<Frame> {
-  claim if @fits(known.stored(), block_count) {
-    offers(result, known, known.stored() + 1) and every frame in result {
-      frame.is_within(min(known.stored() + max_buffer, block_count))
-    }
+fn Probe.burst(self, known: Belief, last: Size) -> List<Frame> {
+  claim if @fits(known.stored(), last) {
+    offers(result, known, known.stored() + 1)
+      and every frame in result { frame.is_within(min(known.stored() + max_buffer, last)) }
   }
 
   stored = known.stored()
   match self {
     :early(depth) => frames_for(known, stored + depth) + burst_through(known, stored + depth - 1)
-    :repeat => frames_for(known, stored) + steady_burst(known, block_count)
+    :repeat => frames_for(known, stored) + steady_burst(known, last)
   }
 }
 
 // Returns the probes on which the remaining models disagree. One goes no further than twice the
 // window, which limits the airtime that a loss can waste.
-fn open_probes(known: Belief, block_count: Size) -> List<Probe> {
-  claim if known.stored() < block_count {
-    every probe in result { probe.fits(known.stored(), block_count) }
+fn open_probes(known: Belief, last: Size) -> List<Probe> {
+  claim if known.stored() < last {
+    every probe in result { probe.fits(known.stored(), last) }
   }
 
   smallest = window(known)
   largest = largest_buffer(known)
-  deepest = min(min(2 * smallest, largest), block_count - known.stored())
+  deepest = min(min(2 * smallest, largest), last - known.stored())
   var probes = List<Probe>()
   for depth in smallest + 1..=deepest { probes.push(:early(depth)) }
 
@@ -165,6 +146,12 @@ fn total_survivors(known: Belief, proposed: [Frame]) -> Int {
   total
 }
 
+fn needs_rollover_probe(known: Belief, block_count: Size) -> Bool {
+  block_count >= rollover_position
+    and numberings(known, rollover_position).size > 1
+    and known.confirmed.any(unit => not unit.behavior.acks_discards)
+}
+
 // Whether the image reaches the rollover, and the unit may be one that only the probe can finish.
 spec fn may_need_rollover_probe(known: Belief, block_count: Size) -> Bool {
   block_count >= 256
@@ -178,7 +165,21 @@ pub type Planner { tried: Set<Probe> }
 
 pub fn Planner.new() -> Planner { Planner { tried: Set() } }
 
-// Returns the most informative probe that hasn't been tried lately, or else the next blocks.
+// Returns the most informative probe that hasn't been tried lately, or else the next blocks. It has
+// no block beyond the one at `last`.
+fn Planner.best_burst(edit self, known: Belief, last: Size) -> List<Frame> {
+  proved require not known.confirmed.is_empty() and known.stored() < last
+  claim offers(result, known, known.stored() + 1)
+  claim every frame in result { frame.is_within(min(known.stored() + max_buffer, last)) }
+
+  probes = open_probes(known, last).filter(probe => not @tried.has(probe))
+  best = probes.min_by(probe => total_survivors(known, probe.burst(known, last)))
+    else return steady_burst(known, last)
+  @tried.add(best)
+  best.burst(known, last)
+}
+
+// Returns the frames of the next burst.
 pub fn Planner.propose(
   edit self,
   known: Belief,
@@ -193,7 +194,7 @@ pub fn Planner.propose(
     frame.is_within(min(known.stored() + max_buffer, block_count))
   }
 
-  // It never lets the one chance to finish such a unit go by.
+  // It never lets the one chance to finish a quiet unit that wraps to one go by.
   claim if may_need_rollover_probe(known, block_count) and known.stored() < 256 - max_buffer {
     every frame in result { frame.is_within(256 - max_buffer) }
   }
@@ -206,9 +207,9 @@ pub fn Planner.propose(
   // less and less often.
   if burst_number.is_power_of_two() { @tried.clear() }
 
-  probes = open_probes(known, block_count).filter(probe => not @tried.has(probe))
-  best = probes.min_by(probe => total_survivors(known, probe.burst(known, block_count)))
-    else return steady_burst(known, block_count)
-  @tried.add(best)
-  best.burst(known, block_count)
+  if not needs_rollover_probe(known, block_count) { return @best_burst(known, block_count) }
+  if known.stored() < rollover_probe_point { return @best_burst(known, rollover_probe_point) }
+  copies = if known.stored() == rollover_probe_point { rollover_probe_copies } else { 0 }
+  probe = Frame.block(Block { position: rollover_position, counter: 1 })
+  List.filled(copies, probe) + @best_burst(known, block_count)
 }

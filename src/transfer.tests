@@ -266,8 +266,8 @@ test "a unit with the largest buffer is finished whatever is lost, so long as bl
     260,
     frame => {
       :block(block) = frame else return frame_luck.below(4) == 0
-      if block.position == 256 { return false }
-      is_lost = frame_luck.below(100) < if block.position > highest + 1 { early_loss } else { 20 }
+      loss = if block.position > highest + 1 { early_loss } else { 20 }
+      is_lost = block.position != 256 and frame_luck.below(100) < loss
       if not is_lost { highest = max(highest, block.position) }
       is_lost
     },
