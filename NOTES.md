@@ -3,9 +3,11 @@
 ## Open questions
 - **Which protocol do the units speak?** SPEC.md gives no packet format, so PROTOCOL.md defines one. It gives each frame a serial number, and a unit ignores a frame that's older than one it has heard. Without that, no server could keep a long-delayed block from landing a whole lap of the counter later.
 - **Does a unit say so when it discards a block?** SPEC.md is silent, so both habits are modeled. A quiet discard looks just like a lost block, so such a unit can't always be identified, or finished.
-- **Is 8 blocks really the largest buffer?** SPEC.md gives no range. Safety is judged against the described behaviors, and the rollover probe relies on this bound: a quiet unit with a larger buffer that wraps to zero would misplace it.
+- **Is 8 blocks really the largest buffer?** SPEC.md gives no range. Safety is judged against the described behaviors, and the rollover probe relies on this bound: a quiet unit with a larger buffer that wraps to zero misplaces it, and may then be called complete with a wrong image. But without the probe, every quiet unit that wraps to one would need `--rollover`.
 - **When is there "no safe next step"?** Repeating a block that the unit ignores is always harmless. We count a step as used up once it has been tried 16 times without progress.
-- **Does rule 2 cover a reply that's overtaken?** One that arrives after the reply to a later frame is treated as lost, so a behavior that only it would have crossed out stays. That's safe, but can leave a verdict wider than it might be. Using it would mean keeping and replaying the frames that are already accounted for.
+- **Does rule 2 cover a reply that's overtaken?** One that arrives after the reply to a later frame is treated as lost, so a behavior that only it would have crossed out stays. That's safe, but can leave a verdict wider than it might be. With each burst's replies reversed, 74 of the 256 behaviors got a wider verdict on an image of 20 blocks, and none did on one of 300. Using it would mean keeping and replaying the frames that are already accounted for.
+- **Should the rollover probe be sent more than three times?** No reply shows whether it arrived. If all three are lost, a quiet unit with a buffer of 8 that wraps to one ends unresolved, and has to start again. That's about 3% of its downloads when 30% of frames are lost. More copies would cost every quiet unit airtime.
+- **Can strangers reach the server?** The limits are for each address. Two addresses together, or forged hellos, can still take every worker (512 under a limit of 1,024 descriptors), and a unit that replies now and then can keep its download open almost indefinitely.
 
 ## Rules that must always hold
 1. A lost reply alone never eliminates a possible behavior. Nor does a lost block: what the unit really is never gets crossed out.

@@ -13,7 +13,7 @@ Each packet is one UDP datagram. Numbers are big-endian, and sizes in brackets a
 | 7 | END | server | token, code (1) |
 
 ## Starting
-A unit sends HELLO to the server's port, and repeats it until an OFFER comes. The OFFER comes from a new port, which serves only this download. The unit takes one offer, and sends ACCEPT there until the download begins. From then on, both sides ignore any datagram without the token.
+A unit sends HELLO to the server's port, and repeats it until an OFFER comes. The OFFER comes from a new port, which serves only this download. The unit takes one offer, and sends ACCEPT there until the download begins. From then on, both sides ignore any datagram without the token. An offer lapses after five of the server's timeouts, so a unit whose download doesn't begin should say HELLO again.
 
 The server sends each OFFER once, and it's no larger than the HELLO, so a forged sender's address can't be used to flood anyone.
 

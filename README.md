@@ -48,6 +48,7 @@ Add `--loss 20` to the unit for a bad link. Add `--quiet`, and the server stops 
 - Apart from the polls that follow a timeout, each burst has the next block under every counter that a remaining model expects, unless one might misplace it.
 - After 16 such bursts with no block stored, the download stops. It's called unresolved if one of those counters isn't safe, and stalled otherwise. It's given up for silence after exactly 30 polls with no new reply.
 - An unresolved download names the block that's needed next. One remaining model expects it under the counter that's named, and another, which wraps the other way, would misplace it.
+- If the image reaches the rollover and a quiet unit might wrap either way, the planner stops at block 248 and proposes the rollover probe there. That this finishes the unit is only tested.
 - No replies can keep the server sending forever.
 
 **Around those steps:**
@@ -61,7 +62,7 @@ The proofs are about calls that return, so they don't rule out a panic, which wo
 ## What's only tested
 - That the session sends every packet that it builds, passes on the replies that it gets, and waits as long as it should. This includes many units at once, and the largest image.
 - The handshake, the offer's checksum, the limits on each address, the options (including which behaviors `--rollover` keeps), and END's other codes.
-- That the probes identify units and speed downloads up, and that downloads do finish. (It is proved that the planner never skips the probe at block 248.) All 256 behaviors are run against the separate bootloader, on a clean link and on one that loses, delays, repeats and reorders.
+- That the probes identify units and speed downloads up, and that downloads do finish. All 256 behaviors are run against the separate bootloader, on a clean link and on one that loses, delays, repeats and reorders.
 - The report's wording, and the numbers in its lines. Generated verdicts and progress lines are read back and compared with the remaining models.
 
-The promises about the unit's flash don't cover one outside the described behaviors. It's reported as soon as its replies fit no model, but until then it's taken for a described one, and could misplace a block. The offer's checksum lets it refuse such an image.
+The promises about the unit's flash don't cover one outside the described behaviors. It's reported as soon as its replies fit no model, but until then it's taken for a described one, so it could misplace a block and still be called complete. That does happen to a quiet unit with a buffer over 8 that wraps to zero. The offer's checksum lets it refuse such an image.
