@@ -382,8 +382,7 @@ test "--rollover keeps just the behaviors that wrap that way" {
     _ = send("silent", packet(3, get_token("silent"), []))
     wait(32s)
     expect news(since).last()
-      == "is one of 128: buffer 1 or 2 or 3 or 4 or 5 or 6 or 7 or 8, "
-        + "acknowledges every 1 or 2 or 3 or 4 or 5 or 6 or 7 or 8, discards openly or quietly, "
+      == "is one of 128: buffer 1 to 8, acknowledges every 1 to 8, discards openly or quietly, "
         + "wraps to {name}"
 
     device = download("unit", Habits { ..typical, wraps_to })

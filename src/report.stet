@@ -35,8 +35,28 @@ fn Detail.values_in(self, behaviors: Set<Behavior>) -> List<Text> {
   Set.of(behaviors.map(candidate => @value_in(candidate))).keys().sorted()
 }
 
+// Puts distinct numbers in rising order, with three or more in a row as one range.
+fn ranges(numbers: [Int]) -> List<Text> {
+  rising = numbers.sorted()
+  var parts = List<Text>(), start = 0
+  for at, number in rising {
+    if rising.get(at + 1) == number + 1 { continue }
+    run = rising[start..at + 1]
+    parts.extend(if run.size >= 3 { ["{run[0]} to {number}"] } else { run.map(each => "{each}") })
+    start = at + 1
+  }
+
+  parts
+}
+
+// A detail's values are either all numbers or all words.
+fn alternatives(values: [Text]) -> Text {
+  numbers = values.filter_map(value => value.to_int())
+  if numbers.is_empty() { values.join(" or ") } else { ranges(numbers).join(" or ") }
+}
+
 fn describe(behaviors: Set<Behavior>) -> Text {
-  Detail.all.map(detail => "{detail.title} {detail.values_in(behaviors).join(" or ")}").join(", ")
+  Detail.all.map(detail => "{detail.title} {alternatives(detail.values_in(behaviors))}").join(", ")
 }
 
 // Only the rollover decides where a block goes, so that's always the difference behind a hazard.

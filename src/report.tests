@@ -1,6 +1,13 @@
 import random
 import ./helpers { typical, world_of }
 
+// Returns the values that one alternative stands for, which are several if it's like "4 to 8".
+fn read_range(part: Str) -> List<Text> {
+  [low, high] = part.split_text(" to ").filter_map(end => end.to_int()) else return [part]
+  expect high - low >= 2
+  List.filled_by(high - low + 1, i => "{low + i}")
+}
+
 // Reads a verdict as an operator would, and returns the values that it gives for each detail.
 fn read_verdict(line: Str) -> List<Set<Text>> {
   (_, rest) = line.cut_text(": ")
@@ -9,8 +16,9 @@ fn read_verdict(line: Str) -> List<Set<Text>> {
   titles = ["buffer ", "acknowledges every ", "discards ", "wraps to "]
   List.filled_by(4, i => {
     listed = parts[i].strip_prefix(titles[i]) else panic("{parts[i]} has the wrong title")
-    words = listed.split_text(" or ").map(word => "{word}")
+    words = listed.split_text(" or ").list().flat_map(part => read_range(part))
     expect Set.of(words).size == words.size
+    expect words.filter_map(word => word.to_int()).is_sorted()
     Set.of(words)
   })
 }
@@ -89,6 +97,12 @@ test "a verdict lists every value that's still possible" {
     == "must be: buffer 4, acknowledges every 1, discards openly, wraps to zero"
   expect verdict(Set.of([typical, other]))
     == "is one of 2: buffer 2 or 4, acknowledges every 1, discards openly, wraps to one or zero"
+}
+
+test "numbers rise, and three or more in a row are a range" {
+  expect alternatives(["12", "2", "4", "5", "6"]) == "2 or 4 to 6 or 12"
+  expect alternatives(["10", "9"]) == "9 or 10"
+  expect alternatives(["1", "10", "11", "2", "3", "5", "6", "9"]) == "1 to 3 or 5 or 6 or 9 to 11"
 }
 
 expect ending(Transfer([typical], 9), :stalled)
