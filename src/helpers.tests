@@ -3,6 +3,7 @@ import ./behavior { Behavior }
 import ./image
 import ./model { Block, Frame }
 
+pub const built_in = behavior.catalog()
 pub const typical = Behavior { buffer: 4, ack_interval: 1, acks_discards: true, rollover: :zero }
 
 pub fn numbered(position: Size, counter: u8) -> Frame { :block(Block { position, counter }) }
@@ -22,8 +23,8 @@ fn numbered_image(block_count: Int) -> List<u8> {
   bytes
 }
 
-// The start of a download to the separate bootloader, with every behavior still possible.
-pub fn world_of(truth: Behavior, block_count: Size) -> World {
+// The start of a download to the separate bootloader, with each of `candidates` still possible.
+pub fn world_of(truth: Behavior, block_count: Size, candidates: [Behavior] = built_in) -> World {
   firmware = image.from_bytes(numbered_image(block_count)) else panic("that's a fair size")
-  World(behavior.catalog(), truth, firmware, [7; 16])
+  World(candidates, truth, firmware, [7; 16])
 }

@@ -4,11 +4,6 @@ import ./behavior { max_buffer, rollover_position }
 import ./belief { Belief }
 import ./model { Ack, Block, Frame, Unit }
 
-// A quiet unit that wraps to one can only show it by taking block 256 under counter 1, which one
-// that wraps to zero would take for block 257. So that probe works at just one point: when the
-// largest buffer reaches block 256 and no further. A quiet unit can never rule that buffer out.
-const rollover_probe_point = rollover_position - max_buffer
-
 // The chance to send the rollover probe passes with its burst, so it's sent several times over.
 const rollover_probe_copies = 3
 
@@ -161,6 +156,28 @@ spec fn may_need_rollover_probe(known: Belief, block_count: Size) -> Bool {
     }
 }
 
+// Whether this is the largest buffer of any remaining behavior that wraps to zero.
+spec fn is_largest_wrapping_to_zero(known: Belief, buffer: Int) -> Bool {
+  (any unit in known.confirmed {
+    unit.behavior.rollover is :zero and unit.behavior.buffer == buffer
+  })
+    and every unit in known.confirmed {
+      if unit.behavior.rollover is :zero { unit.behavior.buffer <= buffer }
+    }
+}
+
+// A quiet unit that wraps to one can only show it by taking block 256 under counter 1, which one
+// that wraps to zero would take for block 257. So the last safe point for that probe is when the
+// largest buffer that wraps to zero reaches block 256 and no further.
+fn rollover_probe_point(known: Belief) -> Size {
+  claim is_largest_wrapping_to_zero(known, 256 - result)
+
+  buffers = known.confirmed
+    .filter(unit => unit.behavior.rollover is :zero)
+    .map(unit => unit.behavior.buffer)
+  rollover_position - (buffers.max() else panic("some remaining behavior wraps to zero"))
+}
+
 pub type Planner { tried: Set<Probe> }
 
 pub fn Planner.new() -> Planner { Planner { tried: Set() } }
@@ -195,12 +212,14 @@ pub fn Planner.propose(
   }
 
   // It never lets the one chance to finish a quiet unit that wraps to one go by.
-  claim if may_need_rollover_probe(known, block_count) and known.stored() < 256 - max_buffer {
-    every frame in result { frame.is_within(256 - max_buffer) }
-  }
-
-  claim if may_need_rollover_probe(known, block_count) and known.stored() == 256 - max_buffer {
-    result.first() == :block(Block { position: 256, counter: 1 })
+  claim every buffer: Int {
+    if may_need_rollover_probe(known, block_count) and is_largest_wrapping_to_zero(known, buffer) {
+      if known.stored() < 256 - buffer {
+        every frame in result { frame.is_within(256 - buffer) }
+      } else if known.stored() == 256 - buffer {
+        result.first() == :block(Block { position: 256, counter: 1 })
+      }
+    }
   }
 
   // A probe that taught nothing was either lost or quietly discarded. It's worth another try, but
@@ -208,8 +227,9 @@ pub fn Planner.propose(
   if burst_number.is_power_of_two() { @tried.clear() }
 
   if not needs_rollover_probe(known, block_count) { return @best_burst(known, block_count) }
-  if known.stored() < rollover_probe_point { return @best_burst(known, rollover_probe_point) }
-  copies = if known.stored() == rollover_probe_point { rollover_probe_copies } else { 0 }
+  point = rollover_probe_point(known)
+  if known.stored() < point { return @best_burst(known, point) }
+  copies = if known.stored() == point { rollover_probe_copies } else { 0 }
   probe = Frame.block(Block { position: rollover_position, counter: 1 })
   List.filled(copies, probe) + @best_burst(known, block_count)
 }

@@ -2,7 +2,7 @@ import random
 import /demo/radio { Radio }
 import /proofs/world { World }
 import ./behavior { Rollover }
-import ./helpers { typical, world_of }
+import ./helpers { built_in, typical, world_of }
 
 data Run { outcome: Outcome, transfer: Transfer, device: Radio }
 
@@ -20,8 +20,9 @@ fn run(
   block_count: Size,
   loses_frame: fn(Frame) -> Bool,
   loses_reply: fn() -> Bool,
+  candidates: [Behavior] = built_in,
 ) -> Run {
-  var download = world_of(truth, block_count)
+  var download = world_of(truth, block_count, candidates)
   loop {
     burst = match download.step() {
       :send(next) => next
@@ -42,8 +43,8 @@ fn run(
   }
 }
 
-fn run_cleanly(truth: Behavior, block_count: Size) -> Run {
-  run(truth, block_count, _ => false, () => false)
+fn run_cleanly(truth: Behavior, block_count: Size, candidates: [Behavior] = built_in) -> Run {
+  run(truth, block_count, _ => false, () => false, candidates)
 }
 
 test "a short image reaches any unit" (truth: Behavior) {
@@ -275,6 +276,22 @@ test "a unit with the largest buffer is finished whatever is lost, so long as bl
   )
 
   expect ended.outcome == :complete
+}
+
+test "a quiet unit that wraps to one is finished just if no twin that wraps to zero is larger" {
+  quiet = Behavior { ..typical, ack_interval: 3, acks_discards: false }
+  for buffer in 1..=max_buffer {
+    for twin_buffer in 1..=max_buffer {
+      truth = Behavior { ..quiet, buffer, rollover: :one }
+      twin = Behavior { ..quiet, buffer: twin_buffer }
+
+      // Its interval soon rules this one out, and then its buffer mustn't matter.
+      stranger = Behavior { ..typical, buffer: max_buffer }
+      outcome = run_cleanly(truth, 260, [truth, twin, stranger]).outcome
+      expect if buffer >= twin_buffer { outcome == :complete } else { outcome is :unresolved(_) }
+      expect run_cleanly(twin, 260, [truth, twin, stranger]).outcome == :complete
+    }
+  }
 }
 
 test "an image may end on either side of a rollover" {
