@@ -15,8 +15,8 @@ pub fn Rollover.counter_for(self, position: Size) -> u8 {
   }
 }
 
-pub const max_buffer = 8
-pub const max_ack_interval = 8
+pub const max_buffer = 16
+pub const max_ack_interval = 16
 
 pub type BufferSize = Int where 1 <= it <= max_buffer
 pub type AckInterval = Int where 1 <= it <= max_ack_interval
@@ -28,8 +28,8 @@ pub data Behavior {
   rollover: Rollover,
 }
 
-// Returns every described behavior.
-pub fn catalog() -> List<Behavior> {
+// Returns every behavior that can be described.
+pub fn all() -> List<Behavior> {
   var behaviors = List<Behavior>()
   for buffer in 1..=max_buffer {
     for ack_interval in 1..=max_ack_interval {
@@ -43,3 +43,8 @@ pub fn catalog() -> List<Behavior> {
 
   behaviors
 }
+
+pub fn Behavior.is_built_in(self) -> Bool { @buffer <= 8 and @ack_interval <= 8 }
+
+// Returns the behaviors that the server knows without being told.
+pub fn catalog() -> List<Behavior> { all().filter(candidate => candidate.is_built_in()) }

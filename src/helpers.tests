@@ -3,7 +3,10 @@ import ./behavior { Behavior }
 import ./image
 import ./model { Block, Frame }
 
+pub type BuiltIn = Behavior where it.is_built_in()
+
 pub const built_in = behavior.catalog()
+pub const widest = behavior.all()
 pub const typical = Behavior { buffer: 4, ack_interval: 1, acks_discards: true, rollover: :zero }
 
 pub fn numbered(position: Size, counter: u8) -> Frame { :block(Block { position, counter }) }

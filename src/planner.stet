@@ -7,14 +7,26 @@ import ./model { Ack, Block, Frame, Unit }
 // The chance to send the rollover probe passes with its burst, so it's sent several times over.
 const rollover_probe_copies = 3
 
-// Returns how many blocks every remaining model has room for, so that losing one wastes no other.
-pub fn window(known: Belief) -> Int {
+// Each block that's unaccounted for doubles the states that a Belief tracks for every behavior.
+const max_burst = 8
+
+// So bursts are shorter while very many behaviors remain. That doesn't last, since the first few
+// replies narrow the acknowledgment interval down.
+fn burst_limit(known: Belief) -> Int {
+  if known.behaviors().size > 128 { max_burst / 2 } else { max_burst }
+}
+
+fn smallest_buffer(known: Belief) -> Int {
   known.confirmed.map(unit => unit.behavior.buffer).min() else panic("some behavior remains")
 }
 
 fn largest_buffer(known: Belief) -> Int {
   known.confirmed.map(unit => unit.behavior.buffer).max() else panic("some behavior remains")
 }
+
+// Returns how many blocks to send at a time. Every remaining model has room for them, so losing one
+// wastes no other.
+pub fn window(known: Belief) -> Int { min(smallest_buffer(known), burst_limit(known)) }
 
 // Returns the block at `position` under each counter that a remaining model expects for it.
 pub fn numberings(known: Belief, position: Size) -> List<Block> {
@@ -80,21 +92,32 @@ fn Probe.burst(self, known: Belief, last: Size) -> List<Frame> {
 
   stored = known.stored()
   match self {
-    :early(depth) => frames_for(known, stored + depth) + burst_through(known, stored + depth - 1)
+    :early(depth) =>
+      frames_for(known, stored + depth) + burst_through(known, stored + min(depth, max_burst) - 1)
     :repeat => frames_for(known, stored) + steady_burst(known, last)
   }
 }
 
-// Returns the probes on which the remaining models disagree. One goes no further than twice the
-// window, which limits the airtime that a loss can waste.
+// Returns how far ahead a probe may go.
+fn depth_limit(known: Belief) -> Int {
+  // Twice the window limits the airtime that a loss can waste.
+  pace = window(known)
+  if pace < max_burst { return min(2 * pace, burst_limit(known)) }
+
+  // Only one block at a time may wait beyond a burst's reach, or the states would pile up.
+  is_one_waiting = known.confirmed.any(unit => unit.held >> max_burst != 0)
+  if is_one_waiting { max_burst } else { max_buffer }
+}
+
+// Returns the probes on which the remaining models disagree, shallowest first.
 fn open_probes(known: Belief, last: Size) -> List<Probe> {
   claim if known.stored() < last {
     every probe in result { probe.fits(known.stored(), last) }
   }
 
-  smallest = window(known)
+  smallest = smallest_buffer(known)
   largest = largest_buffer(known)
-  deepest = min(min(2 * smallest, largest), last - known.stored())
+  deepest = min(min(depth_limit(known), largest), last - known.stored())
   var probes = List<Probe>()
   for depth in smallest + 1..=deepest { probes.push(:early(depth)) }
 
@@ -139,6 +162,13 @@ fn total_survivors(known: Belief, proposed: [Frame]) -> Int {
   }
 
   total
+}
+
+// A probe beyond a burst's reach is only answered by a later burst, so it can't be rehearsed. The
+// shallowest is the likeliest to be held, and then costs nothing.
+fn choose(probes: [Probe], known: Belief, last: Size) -> Probe? {
+  if smallest_buffer(known) >= max_burst { return probes.first() }
+  probes.min_by(probe => total_survivors(known, probe.burst(known, last)))
 }
 
 fn needs_rollover_probe(known: Belief, block_count: Size) -> Bool {
@@ -190,8 +220,7 @@ fn Planner.best_burst(edit self, known: Belief, last: Size) -> List<Frame> {
   claim every frame in result { frame.is_within(min(known.stored() + max_buffer, last)) }
 
   probes = open_probes(known, last).filter(probe => not @tried.has(probe))
-  best = probes.min_by(probe => total_survivors(known, probe.burst(known, last)))
-    else return steady_burst(known, last)
+  best = choose(probes, known, last) else return steady_burst(known, last)
   @tried.add(best)
   best.burst(known, last)
 }

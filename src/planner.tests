@@ -30,3 +30,8 @@ test "only the missing block is sent again" {
   known.observe(4, Ack { number: 0, counter: 0 })
   expect first_burst(known) == [block(1), :poll]
 }
+
+test "a probe beyond 8 blocks is the shallowest, and takes the place of a burst's last block" {
+  expect first_burst(with_buffers([11, 12, 16]))
+    == [block(12)] + List.filled_by(7, i => block(u8(i + 1))) + [:poll]
+}

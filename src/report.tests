@@ -1,5 +1,5 @@
 import random
-import ./helpers { typical, world_of }
+import ./helpers { BuiltIn, typical, world_of }
 
 // Returns the values that one alternative stands for, which are several if it's like "4 to 8".
 fn read_range(part: Str) -> List<Text> {
@@ -65,7 +65,7 @@ test "one behavior among many keeps its detail in doubt" (odd_one: Behavior) {
 }
 
 test "what's reported during a download is true of every remaining model" (
-  truth: Behavior,
+  truth: BuiltIn,
   seed: u32,
 ) {
   var download = world_of(truth, 40), luck = random.new(seed)

@@ -2,7 +2,7 @@ import random
 import /demo/radio { Radio }
 import /proofs/world { World }
 import ./behavior { Rollover }
-import ./helpers { built_in, typical, world_of }
+import ./helpers { BuiltIn, built_in, typical, widest, world_of }
 
 data Run { outcome: Outcome, transfer: Transfer, device: Radio }
 
@@ -47,14 +47,14 @@ fn run_cleanly(truth: Behavior, block_count: Size, candidates: [Behavior] = buil
   run(truth, block_count, _ => false, () => false, candidates)
 }
 
-test "a short image reaches any unit" (truth: Behavior) {
+test "a short image reaches any unit" (truth: BuiltIn) {
   block_count = each(1, 2, 20)
   ended = run_cleanly(truth, block_count)
   expect ended.outcome == :complete and ended.device.blocks_stored == block_count
 }
 
 test "over a lossy link, only a quiet unit that wraps to one can be left unfinished" (
-  truth: Behavior,
+  truth: BuiltIn,
   seed: u32,
 ) {
   var frame_luck = random.new(seed), reply_luck = random.new(seed + u64(1))
@@ -88,8 +88,14 @@ fn Channel.arrivals(edit self) -> List<Size> {
   due
 }
 
-fn run_over(truth: Behavior, block_count: Size, edit out: Channel, edit back: Channel) -> Run {
-  var download = world_of(truth, block_count)
+fn run_over(
+  truth: Behavior,
+  block_count: Size,
+  edit out: Channel,
+  edit back: Channel,
+  candidates: [Behavior],
+) -> Run {
+  var download = world_of(truth, block_count, candidates)
   loop {
     match download.step() {
       :send(burst) => for offset in 0..burst.frames.size { out.carry(burst.first_serial + offset) }
@@ -104,10 +110,16 @@ fn run_over(truth: Behavior, block_count: Size, edit out: Channel, edit back: Ch
   }
 }
 
-fn run_in_disorder(truth: Behavior, loss: Int, max_delay: Int, seed: u64) {
+fn run_in_disorder(
+  truth: Behavior,
+  loss: Int,
+  max_delay: Int,
+  seed: u64,
+  candidates: [Behavior] = built_in,
+) {
   var out = Channel { luck: random.new(seed), loss, max_delay }
   var back = Channel { luck: random.new(seed + 1), loss, max_delay }
-  ended = run_over(truth, 270, edit out, edit back)
+  ended = run_over(truth, 270, edit out, edit back, candidates)
   if ended.outcome is :unresolved(hazard) {
     expect not truth.acks_discards and truth.rollover == :one and ended.device.blocks_stored == 255
     expect hazard.block == Block { position: 256, counter: 1 }
@@ -117,7 +129,7 @@ fn run_in_disorder(truth: Behavior, loss: Int, max_delay: Int, seed: u64) {
 }
 
 test "a download finishes though frames and replies come late, twice or out of order" (
-  truth: Behavior,
+  truth: BuiltIn,
   seed: u32,
 ) {
   set_time_limit(120s)
@@ -130,11 +142,23 @@ test "every behavior gets through a link that delays, repeats and reorders" {
   for seed, truth in behavior.catalog() { run_in_disorder(truth, 5, 5, u64(seed)) }
 }
 
+test "any mix of behaviors gets through a link that loses, delays, repeats and reorders" (
+  truth: Behavior,
+  others: List<Behavior>,
+  seed: u32,
+) {
+  set_time_limit(120s)
+
+  // Half of them share the unit's interval, or they'd all be ruled out at once.
+  twins = others.map(other => Behavior { ..other, ack_interval: truth.ack_interval })
+  run_in_disorder(truth, 10, 5, seed, others + twins + [truth])
+}
+
 type Timeouts = Int where 1 <= it <= 40
 
 // The link loses nothing, and frames queue behind each block, which takes `block_time` to cross.
 test "however slow the link, a unit is given up on just when 30 polls bring no word from it" (
-  truth: Behavior,
+  truth: BuiltIn,
   block_time: Timeouts,
 ) {
   var download = world_of(truth, 24), heard = 0, airtime = 0, polls_since_reply = 0
@@ -213,8 +237,24 @@ test "probes find every buffer, and identify every unit that acknowledges discar
   }
 }
 
+test "probes find buffers of up to 16 too" {
+  set_time_limit(120s)
+  for truth in widest.filter(each => each.rollover == :zero and each.ack_interval is 1 | 5 | 16) {
+    ended = run_cleanly(truth, 100, widest)
+    left = ended.transfer.known.behaviors()
+    expect ended.outcome == :complete
+      and planner.window(ended.transfer.known) == min(truth.buffer, 8)
+    expect left.all(
+      other => other.buffer >= truth.buffer and other.ack_interval == truth.ack_interval
+    )
+    if truth.acks_discards {
+      expect left == Set.of([truth, Behavior { ..truth, rollover: :one }])
+    }
+  }
+}
+
 test "a download reaches the pace that the buffer allows, and wastes few blocks on probes" (
-  truth: Behavior,
+  truth: BuiltIn,
 ) {
   transfer = run_cleanly(truth, 240).transfer
   expect transfer.bursts <= 240 / truth.buffer + 3
@@ -256,14 +296,14 @@ type Percent = Int where 0 <= it <= 100
 
 // Blocks that skip ahead have a rate of loss of their own, since a link could lose just those.
 test "a unit with the largest buffer is finished whatever is lost, so long as block 256 isn't" (
-  habits: Behavior,
+  habits: BuiltIn,
   early_loss: Percent,
   seed: u32,
 ) {
   set_time_limit(120s)
   var frame_luck = random.new(seed), reply_luck = random.new(seed + u64(1)), highest = 0
   ended = run(
-    Behavior { ..habits, buffer: max_buffer },
+    Behavior { ..habits, buffer: 8 },
     260,
     frame => {
       :block(block) = frame else return frame_luck.below(4) == 0
@@ -294,6 +334,25 @@ test "a quiet unit that wraps to one is finished just if no twin that wraps to z
   }
 }
 
+test "on a clean link, any mix of behaviors is told apart as far as is safe" (
+  truth: Behavior,
+  others: List<Behavior>,
+) {
+  set_time_limit(120s)
+  twins = others.map(other => Behavior { ..other, ack_interval: truth.ack_interval })
+  ended = run_cleanly(truth, 256, others + twins + [truth])
+  is_stranded = not truth.acks_discards
+    and truth.rollover == :one
+    and twins.any(twin => twin.rollover == :zero and twin.buffer > truth.buffer)
+  expect if is_stranded { ended.outcome is :unresolved(_) } else { ended.outcome == :complete }
+
+  left = ended.transfer.known.behaviors()
+  expect left.all(
+    other => other.buffer >= truth.buffer and other.ack_interval == truth.ack_interval
+  )
+  if truth.acks_discards { expect left == Set.of([truth]) }
+}
+
 test "an image may end on either side of a rollover" {
   truth = Behavior {
     ..typical,
@@ -314,4 +373,25 @@ test "waiting for a slow unit adds no states to track" {
   states = transfer.known.possible
   for _ in 0..max_polls { expect transfer.next_step() is :send(_) }
   expect transfer.known.possible == states
+}
+
+// At worst, 128 behaviors each have 8 blocks in doubt, and one probe beyond them.
+test "the states stay few, however many behaviors there are and whichever blocks are lost" {
+  set_time_limit(120s)
+  smallest = each(4, 8)
+  missing = each(1, 30)
+  truth = Behavior { ..typical, buffer: 16, ack_interval: 16, acks_discards: false }
+  var download = world_of(truth, 100, widest.filter(other => other.buffer >= smallest))
+  while download.step() is :send(burst) {
+    expect burst.frames.count(frame => frame is :block(_)) <= 8
+    expect download.server.known.possible.size <= 128 * 512
+    for offset, frame in burst.frames {
+      if frame is :block(block) and block.position == missing { continue }
+      download.deliver_frame(u32(burst.first_serial + offset))
+    }
+
+    download.deliver_reply(download.replies.size - 1)
+  }
+
+  expect download.device.blocks_stored == missing - 1
 }
