@@ -31,3 +31,13 @@ pub fn world_of(truth: Behavior, block_count: Size, candidates: [Behavior] = bui
   firmware = image.from_bytes(numbered_image(block_count)) else panic("that's a fair size")
   World(candidates, truth, firmware, [7; 16])
 }
+
+// The example in README.md.
+pub const sample_units = """
+  kind mk1 buffer 1 ack 1 discards openly wraps zero
+  kind mk2 buffer 4 ack 4 discards quietly wraps one
+  kind mk3 buffer 9-12 ack 12 discards any wraps zero
+  kind mk4 buffer 4 ack 2 discards quietly wraps any
+  kind mk5 buffer 6 ack 4 discards quietly wraps zero
+  at 127.0.0.2 mk2
+  """
