@@ -8,8 +8,10 @@ import tasks
 import server/rate
 import server/slots
 import ./behavior { Rollover }
+import ./fleet { Fleet }
 import ./image
 import ./session { Settings }
+import ./units_file
 import ./wire
 
 // Each offer and download holds a socket and a worker, so one address mustn't be able to take them
@@ -25,9 +27,18 @@ data Options {
   image: cli.File,        // the firmware to send
   timeout: Timeout = 1s,  // how long to wait for a reply
   rollover: Rollover?,    // what every unit's counter wraps to, if you know
+  units: cli.File?,       // the kinds of unit that you have, in place of the built-in behaviors
 }
 
-Options is cli.Cli { rollover as "--rollover" }
+Options is cli.Cli {
+  rollover as "--rollover"
+  units as "--units"
+}
+
+fn read_fleet(options: Options) -> Fleet? {
+  file = try options.units
+  units_file.parse(io.read(file.path(), units_file.max_size).utf8_lossy(), options.rollover)
+}
 
 fn next_hello(socket: net.Socket) -> tasks.Next<net.Peer> {
   var bytes = List<u8>()
@@ -42,7 +53,7 @@ fn greet(unit: net.Peer, settings: Settings) {
   endpoint = unit.endpoint() else panic("a UDP sender has an address")
   address = "{endpoint.address}"
   _ = slots.try_run(sessions, address, () => {
-    if rate.spend(hellos, address, 1) { session.run(unit, "{endpoint}", settings) }
+    if rate.spend(hellos, address, 1) { session.run(unit, endpoint, settings) }
   })
 }
 
@@ -63,9 +74,17 @@ fn main() -> u8 {
   }
 
   firmware = image.from_bytes(bytes) else return io.report(2, "bootserver: the image is empty")
-  behaviors = behavior.catalog()
-    .filter(candidate => options.rollover is none or options.rollover == candidate.rollover)
-  settings = Settings { host: options.listen.host, firmware, behaviors, timeout: options.timeout }
+  described = read_fleet(options) catch e { return io.report(2, "bootserver: --units: {e}") }
+  behaviors = (if described is none { behavior.catalog() } else { behavior.all() }).filter(
+    candidate => options.rollover is none or options.rollover == candidate.rollover
+  )
+  settings = Settings {
+    host: options.listen.host,
+    firmware,
+    behaviors,
+    described,
+    timeout: options.timeout,
+  }
 
   _serving = serving.begin()
   socket = net.listen_udp(options.listen.host, options.listen.port) catch e {

@@ -4,6 +4,7 @@ import server/scenarios {
   checkpoint, run_command, send_sigterm, start, udp_connect_to, wait, write_bytes,
 }
 import /demo/radio { Habits, Radio, hello }
+import ./helpers { sample_units }
 
 with scenarios
 
@@ -397,3 +398,170 @@ test "a unit with a larger buffer than any described isn't called complete if a 
     expect device.end_code == 4 and not device.has_image()
   })
 }
+
+const with_units: List<Text> = [
+  "--listen", "127.0.0.1:8090", "--image", "image.bin", "--units", "units.txt",
+]
+
+fn with_fleet(units: [u8], firmware: [u8], scenario: fn()) {
+  scenarios.run(
+    main,
+    settings: with_units,
+    files: [("image.bin", firmware), ("units.txt", units)],
+    scenario,
+  )
+}
+
+// Downloads the whole image, and returns the report's last two lines.
+fn identify(habits: Habits) -> List<Text> {
+  since = checkpoint()
+  device = download("unit-{since.at}", habits)
+  expect device.end_code == 0 and device.has_image()
+  copy news(since).last_items(2)
+}
+
+const mk1 = Habits { buffer: 1, ack_every: 1, is_quiet: false, wraps_to: 0 }
+const mk2 = Habits { buffer: 4, ack_every: 4, is_quiet: true, wraps_to: 1 }
+const mk4 = Habits { buffer: 4, ack_every: 2, is_quiet: true, wraps_to: 1 }
+
+test "described units are finished and identified, and their kinds are named" {
+  with_fleet(sample_units, firmware_of(586), () => {
+    expect identify(Habits { buffer: 11, ack_every: 12, is_quiet: false, wraps_to: 0 })
+      == ["must be: buffer 11, acknowledges every 12, discards openly, wraps to zero", "kind: mk3"]
+    expect identify(Habits { buffer: 9, ack_every: 12, is_quiet: true, wraps_to: 0 }) == [
+      "is one of 8: buffer 9 to 12, acknowledges every 12, discards openly or quietly, wraps to zero",
+      "kind: mk3",
+    ]
+    expect identify(mk4)
+      == ["must be: buffer 4, acknowledges every 2, discards quietly, wraps to one", "kind: mk4"]
+    expect identify(mk1)[1] == "kind: mk1"
+  })
+}
+
+test "without --units, a unit that needs its description stops, and there's no kind line" {
+  with_server(firmware_of(586), () => {
+    since = checkpoint()
+    expect download("unit", mk4).blocks_stored == 255
+    expect news(since).last()
+      == "is one of 20: buffer 4 to 8, acknowledges every 2, discards openly or quietly, "
+        + "wraps to one or zero"
+  })
+}
+
+test "kinds that can't be told apart safely are both named, unless --rollover settles it" {
+  with_fleet(sample_units, firmware_of(586), () => {
+    since = checkpoint()
+    device = download("unit", mk2)
+    expect device.end_code == 1 and device.blocks_stored == 255
+    expect news(since).last_items(2) == [
+      "is one of 2: buffer 4 or 6, acknowledges every 4, discards quietly, wraps to one or zero",
+      "kind: mk2 or mk5",
+    ]
+
+    start(with_units + ["--rollover", "one"])
+    expect identify(mk2)[1] == "kind: mk2"
+  })
+}
+
+// Every client of a scene is at 127.0.0.1. test/units.stet has two addresses at once.
+test "a unit is taken for one of the kinds at its address" {
+  with_fleet(sample_units.replace("127.0.0.2", "127.0.0.1"), firmware_of(586), () => {
+    expect identify(mk2)
+      == ["must be: buffer 4, acknowledges every 4, discards quietly, wraps to one", "kind: mk2"]
+
+    since = checkpoint()
+    expect download("other", mk1).end_code == 4
+    expect news(since).last_items(2)
+      == ["is none of the described units", "kind: none of those listed"]
+  })
+}
+
+const every_unit = """
+  kind all buffer 1-16 ack 1-16 discards any wraps any
+  kind old buffer 1-8 ack 1-8 discards any wraps any
+  """
+
+test "a file may describe every behavior, in kinds that overlap" {
+  with_fleet(every_unit, firmware_of(586), () => {
+    expect identify(Habits { buffer: 16, ack_every: 5, is_quiet: true, wraps_to: 1 }) == [
+      "is one of 2: buffer 16, acknowledges every 5, discards openly or quietly, wraps to one",
+      "kind: all",
+    ]
+    expect identify(Habits { ..typical, buffer: 3, ack_every: 5 })[1] == "kind: all or old"
+
+    since = checkpoint()
+    _ = send("silent", packet(3, get_token("silent"), []))
+    wait(32s)
+    expect news(since).last_items(2) == [
+      "is one of 1024: buffer 1 to 16, acknowledges every 1 to 16, discards openly or quietly, "
+        + "wraps to one or zero",
+      "kind: all or old",
+    ]
+  })
+}
+
+test "once it's described, a quiet unit with a buffer of 12 gets every block in its place" {
+  firmware = firmware_of(each(256, 300))
+  loss = each(0, 10)
+  with_fleet(every_unit, firmware, () => {
+    var out = random.new(1), back = random.new(2)
+    device = download_over(
+      "unit",
+      Habits { ..typical, buffer: 12, is_quiet: true },
+      bytes => if bytes[0] != 7 and out.below(100) < loss { [] } else { [bytes] },
+      reply => if back.below(100) < loss { [] } else { [reply] },
+    )
+
+    expect device.end_code == 0 and device.flash == firmware
+  })
+}
+
+// Returns what the server says as it refuses to start.
+fn refusal_of(units: [u8], arguments: [Text] = with_units) -> Text {
+  var message = ""
+  scenarios.run(
+    main,
+    autostart: false,
+    files: [("image.bin", "firmware"), ("units.txt", units)],
+    () => {
+      refusal = run_command(arguments.join(" "))
+      expect refusal.exit_code == 2 and refusal.stdout == ""
+      message = refusal.stderr
+    },
+  )
+
+  message
+}
+
+test "a units file with a bad line is refused, and the line is named" {
+  line = each(
+    "kind mk6 buffer 17 ack 1 discards any wraps any",
+    "kind mk6 buffer 6-2 ack 1 discards any wraps any",
+    "kind mk1 buffer 2 ack 1 discards any wraps any",
+    "at 127.0.0.3 mk9",
+    "at 127.0.0.3",
+    "at 127.0.0.2 mk1",
+  )
+  expect refusal_of("{sample_units}\n{line}\n").contains("line 7: ")
+}
+
+expect refusal_of("# only a comment\n") == "bootserver: --units: there are no kinds\n"
+expect refusal_of("", with_units[..5] + ["missing.txt"]).contains("missing.txt")
+
+expect refusal_of(sample_units, with_units + ["--rollover", "zero"])
+  == "bootserver: --units: line 6: --rollover leaves 127.0.0.2 no behavior\n"
+
+// The sample, and then a comment of bytes that aren't UTF-8.
+fn units_of_size(size: Int) -> List<u8> {
+  var bytes = concat([sample_units, " #"])
+  bytes.grow_to(size, 0xff)
+  bytes
+}
+
+test "a units file may have 1 MiB, whatever is in its comments" {
+  with_fleet(units_of_size(1024 * 1024), "firmware", () => {
+    expect identify(mk1)[1] == "kind: mk1"
+  })
+}
+
+expect refusal_of(units_of_size(1024 * 1024 + 1)).contains("units.txt")

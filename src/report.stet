@@ -1,6 +1,7 @@
 // What the operator is told about a download.
 
 import ./behavior { Behavior }
+import ./fleet { Kind }
 import ./planner
 import ./transfer { Hazard, Outcome, Transfer }
 
@@ -101,4 +102,9 @@ pub fn verdict(behaviors: Set<Behavior>) -> Text {
     1 => "must be: {describe(behaviors)}"
     else => "is one of {behaviors.size}: {describe(behaviors)}"
   }
+}
+
+pub fn kind_line(kinds: [Kind]) -> Text {
+  if kinds.is_empty() { return "kind: none of those listed" }
+  "kind: {kinds.map(kind => kind.name).join(" or ")}"
 }

@@ -1,8 +1,10 @@
 // One unit's download, on a socket of its own.
 
+import addr { Addr, Endpoint }
 import net
 import tasks
 import ./behavior { Behavior }
+import ./fleet { Fleet }
 import ./image { Image }
 import ./report
 import ./transfer { Burst, Outcome, Transfer }
@@ -11,7 +13,17 @@ import ./wire
 // How many timeouts a unit has in which to accept an offer.
 const offer_lifetime = 5
 
-pub data Settings { host: Host, firmware: Image, behaviors: List<Behavior>, timeout: Duration }
+pub data Settings {
+  host: Host,
+  firmware: Image,
+  behaviors: List<Behavior>,
+  described: Fleet?,  // narrows those behaviors for each address
+  timeout: Duration,
+}
+
+fn Settings.behaviors_at(self, address: Addr) -> List<Behavior> {
+  if @described is some(units) { units.narrow(@behaviors, address) } else { @behaviors }
+}
 
 type Session { socket: net.Socket, unit: net.Peer, name: Text, token: List<u8> }
 
@@ -75,14 +87,15 @@ fn Session.deliver(self, edit download: Transfer, settings: Settings) -> Outcome
   none
 }
 
-// Answers a HELLO. `name` stands for the unit in the output.
-pub fn run(unit: net.Peer, name: Str, settings: Settings) {
+// Answers a HELLO from the unit at `endpoint`.
+pub fn run(unit: net.Peer, endpoint: Endpoint, settings: Settings) {
   claim never uses Udp.receive except [Session.receive]
 
   // It drives one Transfer as proofs/world.stet does.
   claim Transfer.new.calls.size <= 1
   claim before Transfer.new(behaviors, block_count) {
-    behaviors == settings.behaviors and block_count == settings.firmware.block_count()
+    behaviors == settings.behaviors_at(endpoint.address)
+      and block_count == settings.firmware.block_count()
   }
 
   // Each frame that it builds is one that was planned, under the serial number that it was given.
@@ -105,15 +118,28 @@ pub fn run(unit: net.Peer, name: Str, settings: Settings) {
     last Transfer.next_step returned :stop(ended) and ended == outcome
   }
 
+  // The kinds that it names are those of this address, and of the behaviors in the verdict.
+  claim before report.kind_line(kinds) {
+    settings.described is some(units)
+      and last report.verdict(remaining) returned _
+      and kinds == units.remaining_kinds(remaining, endpoint.address)
+  }
+
+  name = "{endpoint}"
+
   // If there's no socket to spare, the unit will say HELLO again.
   socket = net.listen_udp(settings.host, 0) catch e { return Log.line("can't serve {name}: {e}") }
   session = Session { socket, unit, name, token: Random.bytes(wire.token_size) }
   if not session.offer(settings) { return }
   session.print("started: {settings.firmware.block_count().with_noun("block", "blocks")}")
 
-  var download = Transfer(settings.behaviors, settings.firmware.block_count())
+  var download = Transfer(settings.behaviors_at(endpoint.address), settings.firmware.block_count())
   outcome = session.deliver(edit download, settings) else return
   session.send(wire.end_packet(session.token, outcome))
   session.print(report.ending(download, outcome))
-  session.print(report.verdict(download.known.behaviors()))
+  remaining = download.known.behaviors()
+  session.print(report.verdict(remaining))
+  if settings.described is some(units) {
+    session.print(report.kind_line(units.remaining_kinds(remaining, endpoint.address)))
+  }
 }

@@ -10,10 +10,10 @@ const max_name_size = 32
 const blanks = ascii_set(" \t")
 
 // Why a file is refused. There's no line if the fault is in the file as a whole.
-pub data Fault { line: Int?, reason: Text }
+pub data Fault { line: Int?, reason: LogLine }
 
 Fault is Shown {
-  fn text(self) -> Text {
+  fn text(self) -> LogLine {
     if @line is some(line) { "line {line}: {@reason}" } else { @reason }
   }
 }
@@ -28,7 +28,7 @@ fn read_name(word: Str, line: Int) -> Text {
 }
 
 // Reads a number, or a range such as 9-12.
-fn read_span(word: Str, title: Str, limit: Int, line: Int) -> Span {
+fn read_span(word: Str, title: LogLine, limit: Int, line: Int) -> Span {
   (first, second) = word.cut('-')
   (some(low), some(high)) = (first.parse_digits(10), (second else first).parse_digits(10))
     else fail Fault { line, reason: "{title} takes a number or a range, within 1 to {limit}" }
