@@ -45,8 +45,14 @@ fn Link.run(edit self, server: net.Peer, edit device: Radio) {
 }
 
 // Returns the unit as the download left it, or none if no download began.
-pub fn download(port: net.Port, habits: Habits, loss: Percent, seed: u64) -> Radio? {
-  var link = Link { socket: net.listen_udp(host, 0), loss, luck: random.new(seed) }
+pub fn download(
+  port: net.Port,
+  habits: Habits,
+  loss: Percent,
+  seed: u64,
+  from: Host = host,
+) -> Radio? {
+  var link = Link { socket: net.listen_udp(from, 0), loss, luck: random.new(seed) }
   for _ in 0..max_silences {
     if not link.drops() { _ = Udp.send(link.socket, host, port, radio.hello()) }
     (server, offer) = link.receive() else continue

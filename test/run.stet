@@ -18,16 +18,10 @@ fn save_image(size: Int) -> List<u8> {
 }
 
 // Serves image.bin while `work` runs. Returns false if the server refused the image.
-fn with_server<E>(port: net.Port, work: fn() fails E) -> Bool {
+fn with_server<E>(port: net.Port, options: [Text], work: fn() fails E) -> Bool {
   program = Env.get("PROGRAM") else panic("PROGRAM isn't set")
-  command = exec.any_program(program, [
-    "--listen",
-    "127.0.0.1:{port}",
-    "--image",
-    "image.bin",
-    "--timeout",
-    "300ms",
-  ])
+  usual: List<Text> = ["--listen", "127.0.0.1:{port}", "--image", "image.bin", "--timeout", "300ms"]
+  command = exec.any_program(program, usual + options)
   :started(server) = exec.start(command, exec.Start { output: :pipe, error: :inherit })
     else panic("the server didn't start")
   output = Exec.stream(server, :output)
@@ -50,19 +44,44 @@ fn fleet_member(i: Int) -> Habits {
   Habits { buffer: 1 + i % 8, ack_every: 1 + i / 8, is_quiet, wraps_to }
 }
 
+// It has 100 kinds, each with every behavior, and as many addresses as fit in 1 MiB.
+fn save_largest_units_file() {
+  var text = ""
+  for i in 0..100 {
+    text.add("kind k{i} buffer 1-16 ack 1-16 discards any wraps any\n")
+  }
+
+  for i in 0..65_536 {
+    line = "at 10.0.{i / 256}.{i % 256} k{i % 100}\n"
+    if text.size + line.size <= 1024 * 1024 { text.add(line) }
+  }
+
+  io.save("largest.txt", text)
+}
+
 fn main() {
   port = settings.port("PORT") else panic("PORT isn't set")
 
   small = save_image(140_000)
-  served_fleet = with_server(port, () => {
+  served_fleet = with_server(port, [], () => {
     _ = tasks.map_index(64, i => check_download(port, small, fleet_member(i), 5, u64(i)))
   })
 
   largest = save_image(max_image_size)
   habits = Habits { buffer: 8, ack_every: 8, is_quiet: true, wraps_to: 1 }
-  served_largest = with_server(port, () => check_download(port, largest, habits, 0, 0))
+  served_largest = with_server(port, [], () => check_download(port, largest, habits, 0, 0))
   if not (served_fleet and served_largest) { panic("an image was refused") }
 
+  save_largest_units_file()
+  roomy = Habits { buffer: 16, ack_every: 16, is_quiet: false, wraps_to: 0 }
+  if not with_server(
+    port,
+    ["--units", "largest.txt"],
+    () => check_download(port, largest, roomy, 0, 0),
+  ) {
+    panic("the units file was refused")
+  }
+
   _ = save_image(max_image_size + 1)
-  if with_server(port, () => {}) { panic("an image over the limit was accepted") }
+  if with_server(port, [], () => {}) { panic("an image over the limit was accepted") }
 }

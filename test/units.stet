@@ -1,0 +1,119 @@
+// Checks that what a units file says of one address doesn't affect a download at another.
+// A scene can't show this, since all of its clients have the same address.
+import exec
+import io
+import net
+import random
+import settings
+import tasks
+import /demo/client
+import /demo/radio { Habits }
+
+const listed: Host = "127.0.0.2"
+const unlisted: Host = "127.0.0.1"
+
+const units = """
+  kind mk1 buffer 1 ack 1 discards openly wraps zero
+  kind mk2 buffer 4 ack 4 discards quietly wraps one
+  kind mk3 buffer 9-12 ack 12 discards any wraps zero
+  kind mk4 buffer 4 ack 2 discards quietly wraps any
+  kind mk5 buffer 6 ack 4 discards quietly wraps zero
+  at 127.0.0.2 mk2
+  """
+
+const mk1 = Habits { buffer: 1, ack_every: 1, is_quiet: false, wraps_to: 0 }
+const mk2 = Habits { buffer: 4, ack_every: 4, is_quiet: true, wraps_to: 1 }
+
+data Case { from: Host, habits: Habits, end_code: u8, verdict: Text, kinds: Text }
+
+const cases: List<Case> = [
+  Case {
+    from: unlisted,
+    habits: mk2,
+    end_code: 1,
+    verdict: "is one of 2: buffer 4 or 6, acknowledges every 4, discards quietly, wraps to one or zero",
+    kinds: "mk2 or mk5",
+  },
+  Case {
+    from: listed,
+    habits: mk2,
+    end_code: 0,
+    verdict: "must be: buffer 4, acknowledges every 4, discards quietly, wraps to one",
+    kinds: "mk2",
+  },
+  Case {
+    from: unlisted,
+    habits: mk1,
+    end_code: 0,
+    verdict: "must be: buffer 1, acknowledges every 1, discards openly, wraps to zero",
+    kinds: "mk1",
+  },
+  Case {
+    from: listed,
+    habits: mk1,
+    end_code: 4,
+    verdict: "is none of the described units",
+    kinds: "none of those listed",
+  },
+]
+
+// Whether some download from the case's address has a report that ends as the case says.
+fn is_reported(case: Case, output: Str) -> Bool {
+  var reports = Map<Str, List<Str>>()
+  for line in output.lines() {
+    (unit, news) = line.cut(' ')
+    if unit.starts_with("{case.from}:") { reports.get_or_insert(unit, []).push(news else "") }
+  }
+
+  reports.any(
+    (_, report) => report.last_items(2).join("\n") == "{case.verdict}\nkind: {case.kinds}"
+  )
+}
+
+fn main() {
+  port = settings.port("PORT") else panic("PORT isn't set")
+  program = Env.get("PROGRAM") else panic("PROGRAM isn't set")
+  _ = net.listen_udp(listed, 0) catch _ {
+    skip_file = settings.path("SKIP_FILE") else panic("SKIP_FILE isn't set")
+    return io.save(skip_file, "there's no second loopback address")
+  }
+
+  var rng = random.new(1)
+  io.save("units.bin", List.filled_by(300_000, _ => u8(rng.below(256))))
+  io.save("units.txt", units)
+  command = exec.any_program(program, [
+    "--listen",
+    "127.0.0.1:{port}",
+    "--image",
+    "units.bin",
+    "--units",
+    "units.txt",
+  ])
+  :started(server) = exec.start(command, exec.Start { output: :pipe, error: :inherit })
+    else panic("the server didn't start")
+  output = Exec.stream(server, :output) else panic("the server has no output")
+  if output.next() is none { panic("the server isn't listening") }
+
+  _ = tasks.map(cases, case => {
+    device =
+      client.download(port, case.habits, 0, 0, from: case.from) else panic("{case} wasn't served")
+    if device.end_code != case.end_code or device.has_image() != (case.end_code == 0) {
+      panic("{case} ended wrongly")
+    }
+  })
+
+  // A report is printed after its END is sent, so the last may still be on its way.
+  var printed = List<u8>()
+  tasks.limit_waits(10s, () => {
+    while printed.utf8_lossy().count(" kind: ") < cases.size and output.next() is some(bytes) {
+      printed.extend(bytes)
+    }
+  })
+
+  :exited(0) = exec.stop(server, :term, 10s) else panic("the server didn't exit cleanly")
+  for case in cases {
+    if not is_reported(case, printed.utf8_lossy()) {
+      panic("{case} isn't in: {printed.utf8_lossy()}")
+    }
+  }
+}
