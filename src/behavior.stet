@@ -30,6 +30,8 @@ pub data Behavior {
 
 // Returns every behavior that can be described.
 pub fn all() -> List<Behavior> {
+  claim every candidate: Behavior { result.has(candidate) }
+
   var behaviors = List<Behavior>()
   for buffer in 1..=max_buffer {
     for ack_interval in 1..=max_ack_interval {
