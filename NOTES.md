@@ -18,12 +18,14 @@ None.
 - An offer lapses after 5 timeouts.
 - After a timeout the server sends only a poll. It gives up once it has sent 30 such polls in a row with no new reply to any frame. A repeated or overtaken reply isn't new.
 - While a quiet unit's rollover is in doubt, the download pauses where the largest remaining buffer that wraps to zero just reaches block 256, which is block 248 for the built-in behaviors. There it sends the rollover probe: block 256 under counter 1, three times over. So on a clean link, a quiet unit that wraps to one is finished whenever its buffer is at least that large.
-- The server sends at most 8 new blocks at a time, apart from the rollover probe. Buffers of 9 to 16 are still probed and identified.
+- Apart from the rollover probe, the server sends at most 8 new blocks at a time, and at most 4 while more than 128 behaviors remain. Buffers of 9 to 16 are still probed and identified.
 - In a verdict, numbers rise, and three or more in a row read `4 to 8`.
 - A download stops after 16 answered bursts in a row with no new block stored. It's called unresolved if a remaining model expects the next block under a counter that isn't safe, and stalled otherwise.
 - The count in "at block N" and "stopped after N" is of the blocks that the unit has surely stored. It may have more, if its last replies were lost.
 - With `--rollover`, the report speaks only of the behaviors that wrap that way, so a unit that wraps the other way may be called none of the described units.
 - With `--units`, the file's kinds replace the built-in behaviors, an `at` line narrows them for its address, and `--rollover` narrows both. A kind line follows each verdict, and names kinds in the order that they were defined.
+- In a units file, names are case-sensitive, and an `at` line may repeat one. A byte order mark is skipped, and a comment needn't be UTF-8.
+- In an `at` line, `::ffff:10.0.0.1` is the same address as `10.0.0.1`. Brackets, a port, a zone, or an IPv4 part with a leading zero (which some tools read as octal) don't fit. A link-local address stands for that address on every interface.
 - A download ignores datagrams from any address or port but the one that said HELLO, even if they have the token.
 - One address gets 200 offers at once, and then 20 a second, and has at most 300 offers and downloads open. Other hellos are ignored, so those units wait their turn. The server is for a trusted network: several addresses together, or forged hellos, can still fill it.
 - The image and the units file are read once, at the start. Nothing is remembered between downloads, so a new one begins at block 1 with every behavior that its address allows.

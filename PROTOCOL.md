@@ -21,13 +21,13 @@ The server sends each OFFER once, and it's no larger than the HELLO, so a forged
 BLOCKs and POLLs are *frames*. Each has the next serial number, from 1, even if it repeats a block. A unit's radio ignores a frame unless its number is higher than any that it has heard, so one that's duplicated or overtaken never reaches the bootloader.
 
 ## What a unit does
-The image is cut into blocks of 512 bytes, of which the last may be shorter. A block's *position* counts from 1, but all that the unit sees is a one-byte *counter*. Units differ in four ways, which makes 256 behaviors.
+The image is cut into blocks of 512 bytes, of which the last may be shorter. A block's *position* counts from 1, but all that the unit sees is a one-byte *counter*. Units differ in four ways, which makes 1,024 behaviors. The server has 256 of them built in, whose buffer and interval are at most 8, and `--units` can describe any.
 
 | Detail | Choices | Meaning |
 |-|-|-|
 | Rollover | zero or one | The counter that follows 255. |
-| Buffer | 1 to 8 blocks | A unit takes a block whose counter is that of one of the next so many positions, and discards any other. It holds the block until all before it have come, and then *stores* it. With a buffer of 1, it discards every block that arrives early. |
-| Acknowledgment interval | 1 to 8 blocks | It sends an ACK when the number of blocks stored reaches or passes a multiple of this. |
+| Buffer | 1 to 16 blocks | A unit takes a block whose counter is that of one of the next so many positions, and discards any other. It holds the block until all before it have come, and then *stores* it. With a buffer of 1, it discards every block that arrives early. |
+| Acknowledgment interval | 1 to 16 blocks | It sends an ACK when the number of blocks stored reaches or passes a multiple of this. |
 | Discards | acknowledged or quiet | Whether it also sends an ACK when it discards a block. |
 
 Every unit answers a POLL with an ACK. An ACK has the counter of the last block stored, which is 0 before the first. A unit numbers the ACKs that it sends unasked, from 1, and that number always wraps from 255 to 0. The answer to a POLL repeats the latest number, or has 0 if there's none yet.

@@ -2,7 +2,7 @@
 
 A UDP firmware server that works out how an unknown radio unit behaves while it sends it an image.
 
-Units differ in their buffer size, when they acknowledge, and whether their block counter wraps to zero or one ([PROTOCOL.md](PROTOCOL.md)). The server runs all 256 described behaviors beside each download, and crosses out those that can't explain the replies. It rehearses its possible probes against the rest, sends the most informative safe one, and speeds up as the small buffers are ruled out.
+Units differ in their buffer size, when they acknowledge, and whether their block counter wraps to zero or one ([PROTOCOL.md](PROTOCOL.md)). The server runs all 256 built-in behaviors, or [those that you describe](#your-own-units), beside each download, and crosses out those that can't explain the replies. It rehearses its possible probes against the rest, sends the most informative safe one, and speeds up as the small buffers are ruled out.
 
 ## Try it
 Build the server and a pretend unit, and let them talk:
@@ -29,13 +29,41 @@ Add `--loss 20` to the unit for a bad link. Add `--quiet`, and the server stops 
 
 | Option | Meaning |
 |-|-|
-| `--listen HOST:PORT` | Where units say hello. Each download then gets a port of its own. Anyone who can reach these can fetch the image. |
+| `--listen HOST:PORT` | Where units say hello. Each download then gets a port of its own. Anyone who can reach these can fetch the image, or fill the server, so it's for a trusted network. |
 | `--image FILE` | The firmware, from 1 byte to 64 MiB. |
 | `--timeout TIME` | How long to wait for a reply. The default is `1s`. A unit may stay silent for a whole burst, so on a slow link, 30 timeouts must be enough to send a dozen blocks. |
 | `--rollover zero` or `one` | Finishes units like the one above, if you know their rollover. The server takes your word for it, so a wrong answer can misplace blocks. |
+| `--units FILE` | The kinds of unit that you have, in place of the built-in behaviors. It's read once, at the start. |
+
+## Your own units
+A units file looks like this:
+
+    kind mk1 buffer 1 ack 1 discards openly wraps zero
+    kind mk2 buffer 4 ack 4 discards quietly wraps one
+    kind mk3 buffer 9-12 ack 12 discards any wraps zero
+    kind mk4 buffer 4 ack 2 discards quietly wraps any
+    kind mk5 buffer 6 ack 4 discards quietly wraps zero
+    at 127.0.0.2 mk2
+
+- Words come in this order, between spaces or tabs. Blank lines, and all from a `#` onward, are skipped. Lines come in any order, and may end in CRLF.
+- A name is 1 to 32 ASCII letters, digits or hyphens. `buffer` and `ack` take a number or an inclusive range, within 1 to 16. A kind stands for every combination of its values, and kinds may overlap.
+- `at ADDRESS NAME...` says that a unit at that IPv4 or IPv6 address, from any port, is one of those kinds. Any other unit may be any kind. `--rollover` narrows both further.
+
+**The server takes your word for all this.** If a unit is none of the kinds that its address allows, it can be sent a block that it misplaces, and still be called complete.
+
+The server refuses to start, with exit 2, a reason and the number of any line at fault, for a line that doesn't fit, a backward range, a kind or address defined twice, an unknown kind, no kinds, over 100 kinds, a file that's unreadable or over 1 MiB, or a `--rollover` that leaves the file or an address no behavior.
+
+A last line follows each verdict. It names each kind that's allowed at that address and still has a remaining behavior, or says `kind: none of those listed`:
+
+    is one of 2: buffer 4 or 6, acknowledges every 4, discards quietly, wraps to one or zero
+    kind: mk2 or mk5
+
+That mk2 stopped after block 255, since it might have been an mk5. At 127.0.0.2 it's finished. On a clean link, a quiet unit that wraps to one is finished whenever no remaining behavior that wraps to zero has a larger buffer.
+
+The server sends 8 blocks at a time at most. It probes for buffers of 9 to 16 one size after another, so on a clean link it takes about 100 blocks to find one of 16.
 
 ## What's proved
-**Over a whole download** (proofs/world.stet). This joins the server's logic and packets to a separately written bootloader (demo/radio.stet). It holds for every image and every described behavior that `--rollover` hasn't ruled out, however frames and replies are lost, delayed, repeated or reordered, and whenever the server times out:
+**Over a whole download** (proofs/world.stet). This joins the server's logic and packets to a separately written bootloader (demo/radio.stet). It holds for every image and any set of behaviors that has the unit's own, whether built in or from a file, however frames and replies are lost, delayed, repeated or reordered, and whenever the server times out:
 
 - What the unit really is never gets crossed out.
 - Its flash always holds the start of the image, byte for byte.
@@ -48,7 +76,7 @@ Add `--loss 20` to the unit for a bad link. Add `--quiet`, and the server stops 
 - Apart from the polls that follow a timeout, each burst has the next block under every counter that a remaining model expects, unless one might misplace it.
 - After 16 such bursts with no block stored, the download stops. It's called unresolved if one of those counters isn't safe, and stalled otherwise. It's given up for silence after exactly 30 polls with no new reply.
 - An unresolved download names the block that's needed next. One remaining model expects it under the counter that's named, and another, which wraps the other way, would misplace it.
-- If the image reaches the rollover and a quiet unit might wrap either way, the planner stops at block 248 and proposes the rollover probe there. That this finishes the unit is only tested.
+- If the image reaches the rollover and a quiet unit might wrap either way, the planner stops where the largest remaining buffer that wraps to zero just reaches block 256, and proposes the rollover probe there. That this finishes the unit is only tested.
 - No replies can keep the server sending forever.
 
 **Around those steps:**
@@ -57,12 +85,19 @@ Add `--loss 20` to the unit for a bad link. Add `--quiet`, and the server stops 
 - END has code 0, and the ending begins with "complete", just when the download was called complete.
 - The values that are gathered for a verdict are exactly those of the behaviors that it's given, and it says "must be" just when there's one. Putting those values into its line is only tested.
 
+**With a units file,** once it's read:
+
+- A download starts with just the behaviors of the kinds that its address allows, out of those that `--rollover` keeps.
+- The kinds that are gathered for the kind line are exactly those that the address allows and that have one of the verdict's behaviors.
+- Neither depends on what the file says of any other address.
+
 The proofs are about calls that return, so they don't rule out a panic, which would end that one download. They take the bootloader in demo/ for a real unit, and assume that every reply with the token came from it undamaged. Nothing here has met real hardware.
 
 ## What's only tested
 - That the session sends every packet that it builds, passes on the replies that it gets, and waits as long as it should. This includes many units at once, and the largest image.
 - The handshake, the offer's checksum, the limits on each address, the options (including which behaviors `--rollover` keeps), and END's other codes.
-- That the probes identify units and speed downloads up, and that downloads do finish. All 256 behaviors are run against the separate bootloader, on a clean link and on one that loses, delays, repeats and reorders.
+- Reading the units file, which behaviors a kind stands for, finding a unit's address, and the kind line's order and wording.
+- That the probes identify units and speed downloads up, and that downloads do finish. All 256 built-in behaviors, and generated mixes of the 1,024 that a file can describe, are run against the separate bootloader, on a clean link and on one that loses, delays, repeats and reorders.
 - The report's wording, and the numbers in its lines. Generated verdicts and progress lines are read back and compared with the remaining models.
 
-The promises about the unit's flash don't cover one outside the described behaviors. It's reported as soon as its replies fit no model, but until then it's taken for a described one, so it could misplace a block and still be called complete. That does happen to a quiet unit with a buffer over 8 that wraps to zero. The offer's checksum lets it refuse such an image.
+The promises about the unit's flash don't cover one outside the described behaviors. It's reported as soon as its replies fit no model, but until then it's taken for a described one, so it could misplace a block and still be called complete. That does happen to a quiet unit with a buffer over 8 that wraps to zero, unless `--units` describes it. The offer's checksum lets it refuse such an image.
