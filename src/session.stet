@@ -22,6 +22,14 @@ pub data Settings {
 }
 
 fn Settings.behaviors_at(self, address: Addr) -> List<Behavior> {
+  claim every candidate: Behavior {
+    result.has(candidate)
+      == (@behaviors.has(candidate)
+        and if @described is some(units) {
+          any kind in units.kinds { units.allows(address, kind) and kind.includes(candidate) }
+        })
+  }
+
   if @described is some(units) { units.narrow(@behaviors, address) } else { @behaviors }
 }
 
