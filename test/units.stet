@@ -73,7 +73,7 @@ fn is_reported(case: Case, output: Str) -> Bool {
 fn main() {
   port = settings.port("PORT") else panic("PORT isn't set")
   program = Env.get("PROGRAM") else panic("PROGRAM isn't set")
-  _ = net.listen_udp(listed, 0) catch _ {
+  _trial = net.listen_udp(listed, 0) catch _ {
     skip_file = settings.path("SKIP_FILE") else panic("SKIP_FILE isn't set")
     return io.save(skip_file, "there's no second loopback address")
   }
