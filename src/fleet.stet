@@ -24,22 +24,35 @@ pub fn Kind.includes(self, candidate: Behavior) -> Bool {
     and (@rollover is none or @rollover == candidate.rollover)
 }
 
+// An `at` line: its number in the file, and the names of the kinds that it lists.
+pub data Placement { line: Int, names: Set<Text> }
+
 pub data Fleet {
-  kinds: List<Kind>,                 // in the order that they were defined
-  placements: Map<Addr, Set<Text>>,  // the names of the kinds at each address that has a list
+  kinds: List<Kind>,  // in the order that they were defined
+  placements: Map<Addr, Placement>,
 }
 
 // Whether a unit at `address` may be of this kind. Only that address's own list has a say.
 pub spec fn Fleet.allows(self, address: Addr, kind: Kind) -> Bool {
-  @kinds.has(kind) and if @placements.get(address) is some(names) { names.has(kind.name) }
+  @kinds.has(kind) and if @placements.get(address) is some(listed) { listed.names.has(kind.name) }
 }
 
 // Returns the kinds that a unit at `address` may be, in the order that they were defined.
 pub fn Fleet.kinds_at(self, address: Addr) -> List<Kind> {
   claim every kind: Kind { result.has(kind) == @allows(address, kind) }
 
-  names = @placements.get(address) else return @kinds
-  @kinds.filter(kind => names.has(kind.name))
+  listed = @placements.get(address) else return @kinds
+  @kinds.filter(kind => listed.names.has(kind.name))
+}
+
+// Returns the fleet as it is for a unit that doesn't match its `at` line.
+pub fn Fleet.without_placements(self) -> Fleet {
+  claim result.kinds == @kinds
+  claim every address: Addr {
+    every kind in @kinds { result.allows(address, kind) }
+  }
+
+  Fleet { kinds: @kinds, placements: Map() }
 }
 
 // Returns those of `behaviors` that a unit at `address` may have.

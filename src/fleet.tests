@@ -23,7 +23,7 @@ const unlisted = Addr.v4(2)
 fn sample() -> Fleet {
   Fleet {
     kinds: [small, large, odd],
-    placements: Map.of_pairs([(listed, Set.of(["odd", "small"]))]),
+    placements: Map.of_pairs([(listed, Placement { line: 4, names: Set.of(["odd", "small"]) })]),
   }
 }
 
@@ -47,4 +47,8 @@ test "a kind remains if it's allowed at the address and has a remaining behavior
   expect sample().remaining_kinds(Set.of([typical]), unlisted) == [small, large]
   expect sample().remaining_kinds(Set.of([typical]), listed) == [small]
   expect sample().remaining_kinds(Set(), unlisted) == []
+}
+
+test "without its placements, a fleet allows every kind at a listed address" {
+  expect sample().without_placements().kinds_at(listed) == [small, large, odd]
 }

@@ -2,7 +2,7 @@
 
 import addr { Addr }
 import ./behavior { Rollover }
-import ./fleet { Fleet, Kind, Span }
+import ./fleet { Fleet, Kind, Placement, Span }
 
 pub const max_size = 1024 * 1024
 const max_kinds = 100
@@ -67,20 +67,16 @@ fn read_kind(words: [Str], line: Int) -> Kind {
   }
 }
 
-data Placement { line: Int, address: Addr, names: Set<Text> }
-
 // Reads the words after `at`.
-fn read_placement(words: [Str], line: Int) -> Placement {
+fn read_placement(words: [Str], line: Int) -> (Addr, Placement) {
   if words.size < 2 { fail Fault { line, reason: "expected: at ADDRESS NAME..." } }
   address = addr.parse(words[0])
     else fail Fault { line, reason: "that isn't an IPv4 or IPv6 address" }
 
+  names = Set.of(words[1..].map(word => read_name(word, line)))
+
   // A unit at an IPv4 address is always seen as that, even on an IPv6 socket.
-  Placement {
-    line,
-    address: address.unmapped(),
-    names: Set.of(words[1..].map(word => read_name(word, line))),
-  }
+  (address.unmapped(), Placement { line, names })
 }
 
 // `rollover` is the option's value, which has to leave the file and each address some behavior.
@@ -104,18 +100,18 @@ pub fn parse(text: Str, rollover: Rollover?) -> Fleet {
         kinds[kind.name] = kind
       }
       ["at", ..] => {
-        placement = read_placement(words[1..], line)
-        if placements.has(placement.address) {
-          fail Fault { line, reason: "address {placement.address} is defined twice" }
+        (address, placement) = read_placement(words[1..], line)
+        if placements.has(address) {
+          fail Fault { line, reason: "address {address} is defined twice" }
         }
 
-        placements[placement.address] = placement
+        placements[address] = placement
       }
       else => fail Fault { line, reason: "a line begins with kind or at" }
     }
   }
 
-  for address, Placement { line, names, .. } in placements {
+  for address, Placement { line, names } in placements {
     listed =
       names.map(name => kinds.get(name) else fail Fault { line, reason: "kind {name} is unknown" })
     if not survives(listed, rollover) {
@@ -128,10 +124,7 @@ pub fn parse(text: Str, rollover: Rollover?) -> Fleet {
     fail Fault { line: none, reason: "--rollover leaves no behavior" }
   }
 
-  Fleet {
-    kinds: kinds.values(),
-    placements: Map.of_pairs(placements.map((address, placement) => (address, placement.names))),
-  }
+  Fleet { kinds: kinds.values(), placements }
 }
 
 fn survives(kinds: [Kind], rollover: Rollover?) -> Bool {

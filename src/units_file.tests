@@ -47,6 +47,11 @@ test "lines come in any order, with comments, blank lines, tabs and CRLF" {
   expect names_at(text, "10.0.0.2") == ["a", "c", "b"]
 }
 
+test "an `at` line keeps its number, counting blank lines and comments" {
+  text = "# mine\r\n\nat ::1 a\n{any_kind("a")}\n\nat 10.0.0.1 a"
+  expect parse(text, none).placements.values().map(placement => placement.line) == [3, 6]
+}
+
 test "an address is the same however it's spelled" {
   (written, seen) = each(
     ("0:0:0:0:0:0:0:1", "::1"),
