@@ -76,6 +76,15 @@ pub type Belief {
   // No frame that may still be on its way can be misplaced.
   claim every at in 0..@pending.size { is_safe(@confirmed, @pending, at) }
 
+// Returns the state in which each of these behaviors begins a download.
+pub fn fresh_units(behaviors: [Behavior]) -> Set<Unit> {
+  claim every unit: Unit {
+    result.has(unit) == (behaviors.has(unit.behavior) and unit == Unit { behavior: unit.behavior })
+  }
+
+  Set.of(behaviors.map(candidate => Unit { behavior: candidate }))
+}
+
 pub fn Belief.new(behaviors: [Behavior]) -> Belief {
   claim result.answered == 0 and result.pending.is_empty()
   claim every unit: Unit {
@@ -83,7 +92,7 @@ pub fn Belief.new(behaviors: [Behavior]) -> Belief {
       == (behaviors.has(unit.behavior) and unit == Unit { behavior: unit.behavior })
   }
 
-  units = Set.of(behaviors.map(candidate => Unit { behavior: candidate }))
+  units = fresh_units(behaviors)
   Belief { answered: 0, confirmed: units, pending: [], possible: units }
 }
 
@@ -108,7 +117,7 @@ pub spec fn Belief.is_within(self, last: Int) -> Bool {
 pub fn Belief.next_serial(self) -> Int { @answered + @pending.size + 1 }
 
 // Silence proves nothing: the frame may have been lost, or heard and its reply lost.
-fn after_silence(take units: Set<Unit>, frame: Frame) -> Set<Unit> {
+pub fn after_silence(take units: Set<Unit>, frame: Frame) -> Set<Unit> {
   claim every unit: Unit {
     result.has(unit)
       == ((old units).has(unit)
@@ -134,7 +143,7 @@ fn after_silences(units: Set<Unit>, frames: [Frame]) -> Set<Unit> {
   next
 }
 
-fn after_reply(units: Set<Unit>, frame: Frame, ack: Ack) -> Set<Unit> {
+pub fn after_reply(units: Set<Unit>, frame: Frame, ack: Ack) -> Set<Unit> {
   claim every unit: Unit {
     result.has(unit) == any before in units { reaction_to(before, frame) == Reaction { unit, ack } }
   }

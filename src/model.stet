@@ -23,6 +23,7 @@ pub data Unit {
   behavior: Behavior,
   held: u16 = 0,  // bit i is set if the block at stored + 1 + i waits in the buffer
   acks_sent: u8 = 0,
+  is_spoiled: Bool = false,  // whether it has ever taken a block for another position
 }
   where (held & 1) == 0  // The next block never waits, as there's no gap before it.
 
@@ -82,6 +83,7 @@ fn Unit.acknowledge(self) -> Reaction { Unit { ..self, acks_sent: @acks_sent +% 
 fn Unit.with_slot_filled(self, slot: Int) -> Unit {
   proved require 0 <= slot < behavior.max_buffer
   claim result.behavior == @behavior and result.acks_sent == @acks_sent and result.stored >= @stored
+  claim result.is_spoiled == @is_spoiled
   claim every position: Size {
     result.has(position) == (@has(position) or position == @stored + 1 + slot)
   }
@@ -97,6 +99,7 @@ fn Unit.with_slot_filled(self, slot: Int) -> Unit {
 
 pub fn Unit.hear(self, frame: Frame) -> Reaction {
   claim result.unit.behavior == @behavior and result.unit.stored >= @stored
+  claim result.unit.is_spoiled == (@is_spoiled or @misplaces(frame))
 
   // A frame that isn't misplaced fills no position but its own.
   claim if not @misplaces(frame) {
@@ -112,7 +115,8 @@ pub fn Unit.hear(self, frame: Frame) -> Reaction {
     return if @behavior.acks_discards { @acknowledge() } else { Reaction { unit: self, ack: none } }
   }
 
-  unit = @with_slot_filled(slot)
+  is_spoiled = @is_spoiled or @stored + 1 + slot != block.position
+  unit = Unit { ..@with_slot_filled(slot), is_spoiled }
   is_ack_due = unit.stored / @behavior.ack_interval > @stored / @behavior.ack_interval
   if is_ack_due { unit.acknowledge() } else { Reaction { unit, ack: none } }
 }

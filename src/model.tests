@@ -35,3 +35,12 @@ test "counter 1 means a different block under each rollover" {
   expect wraps_to_zero.misplaces(numbered(256, 1))
   expect not wraps_to_one.misplaces(numbered(256, each(0, 1)))
 }
+
+test "a unit is spoiled for good once it takes a block for another, even one that only waits" {
+  unit = Unit { behavior: typical, stored: 255 }
+  expect not unit.hear(numbered(256, each(0, 9))).unit.is_spoiled
+
+  misled = unit.hear(numbered(256, 1)).unit
+  expect misled.is_spoiled and misled.stored == 255
+  expect misled.hear(numbered(256, 0)).unit.is_spoiled
+}
