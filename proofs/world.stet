@@ -17,8 +17,9 @@ pub type World {
   pub readonly firmware: Image,
   pub readonly server: Transfer,
   pub readonly device: Radio,
-  pub readonly frames: List<Frame>,      // all that the server has sent, from serial number 1
+  pub readonly frames: List<Frame>,  // all that the server has sent, from serial number 1
   pub readonly replies: List<List<u8>>,  // all that the unit has sent
+  pub readonly is_described: Bool,  // whether the server was last given the unit's own behavior
   // the unit's model at each serial number, from 0 to the latest that it heard
   history: List<Unit>,
 }
@@ -89,15 +90,23 @@ pub fn World.new(
   truth: Behavior,
   take firmware: Image,
   token: [u8; 16],
+  may_fall_back: Bool = false,
 ) -> World {
-  require behaviors.has(truth)
+  claim result.is_described == behaviors.has(truth) and not result.server.has_fallen_back
   claim result.device.habits == habits_of(truth) and result.firmware == firmware
 
   device = radio.take_offer(habits_of(truth), wire.offer_packet(token, firmware))
     else panic("that's an offer")
-  server = Transfer(behaviors, firmware.block_count())
-  prove server.known.confirmed.has(Unit { behavior: truth })
-  World { firmware, server, device, frames: [], replies: [], history: [Unit { behavior: truth }] }
+  server = Transfer(behaviors, firmware.block_count(), may_fall_back)
+  World {
+    firmware,
+    server,
+    device,
+    frames: [],
+    replies: [],
+    is_described: behaviors.has(truth),
+    history: [Unit { behavior: truth }],
+  }
 }
 
 // Returns the model's version of the state that the unit is in.
@@ -117,6 +126,14 @@ pub fn World.step(edit self) -> Step {
   step = @server.next_step()
   if step is :send(burst) { @frames.extend(burst.frames) }
   step
+}
+
+// The server has crossed out all of its behaviors, and falls back on these.
+pub fn World.fall_back(edit self, behaviors: [Behavior]) {
+  require @server.entries is not none and @server.known.confirmed.is_empty()
+
+  @server = @server.fall_back(behaviors)
+  @is_described = behaviors.has(@history[0].behavior)
 }
 
 // The frame with this serial number reaches the unit.

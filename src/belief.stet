@@ -73,8 +73,6 @@ pub type Belief {
   claim every unit: Unit {
     @possible.has(unit) == is_reachable(unit, @confirmed, @pending)
   }
-  // No frame that may still be on its way can be misplaced.
-  claim every at in 0..@pending.size { is_safe(@confirmed, @pending, at) }
 
 // Returns the state in which each of these behaviors begins a download.
 pub fn fresh_units(behaviors: [Behavior]) -> Set<Unit> {
@@ -112,6 +110,23 @@ pub spec fn Belief.is_risky(self, frame: Frame) -> Bool {
 
 pub spec fn Belief.is_within(self, last: Int) -> Bool {
   every unit in @possible { unit.is_within(last) }
+}
+
+// Whether no remaining model has misplaced a block, or could misplace one that's on its way.
+pub spec fn Belief.is_clean(self) -> Bool {
+  every unit in @possible { not unit.is_spoiled }
+}
+
+// Returns a state in which the unit has misplaced a block, if it could be in one.
+pub fn Belief.spoiled_unit(self) -> Unit? {
+  claim (result is none) == @is_clean()
+  claim if result is some(unit) { @possible.has(unit) and unit.is_spoiled }
+
+  for unit in @possible {
+    if unit.is_spoiled { return unit }
+  }
+
+  none
 }
 
 pub fn Belief.next_serial(self) -> Int { @answered + @pending.size + 1 }
@@ -162,6 +177,7 @@ pub fn after_reply(units: Set<Unit>, frame: Frame, ack: Ack) -> Set<Unit> {
 pub fn Belief.admit(edit self, frame: Frame) -> Bool {
   claim result == every unit in old @possible { not unit.misplaces(frame) }
   claim @pending == if result { old @pending + [frame] } else { old @pending }
+  claim @is_clean() == (old self).is_clean()
   claim every last: Int {
     if (old self).is_within(last) and frame.is_within(last) { @is_within(last) }
   }
@@ -176,7 +192,7 @@ pub fn Belief.admit(edit self, frame: Frame) -> Bool {
 
 // Admits those of `frames` that are safe, and returns them.
 pub fn Belief.admit_safe(edit self, frames: [Frame]) -> List<Frame> {
-  claim @pending == old @pending + result
+  claim @pending == old @pending + result and @is_clean() == (old self).is_clean()
   claim every at in (old @pending).size..@pending.size { is_safe(@confirmed, @pending, at) }
   claim every last: Int {
     if (old self).is_within(last) and every frame in frames { frame.is_within(last) } {
@@ -219,15 +235,18 @@ pub fn Belief.observe(edit self, serial: u32, ack: Ack) {
   confirmed = after_reply(after_silences(@confirmed, @pending[..at]), @pending[at], ack)
   pending = copy @pending[at + 1..]
   prove every unit in confirmed { is_reachable(unit, @confirmed, @pending[..at + 1]) }
-  prove every later in 0..pending.size { is_safe(confirmed, pending, later) } by {
-    prove is_safe(@confirmed, @pending, at + 1 + later)
-    narrowing_adds_nothing(@confirmed, confirmed, @pending, at + 1, at + 1 + later)
-    prove pending[..later] == @pending[at + 1..at + 1 + later]
-  }
-
   possible = after_silences(confirmed, pending)
   proof narrowing_adds_nothing(@confirmed, confirmed, @pending, at + 1, @pending.size)
   self = Belief { answered: serial, confirmed, pending, possible }
+}
+
+// Starts over from other states that the unit could have been in at its latest reply. The frames
+// sent since then weren't checked against those.
+pub fn Belief.replace_confirmed(edit self, take confirmed: Set<Unit>) {
+  claim @confirmed == old confirmed and @answered == old @answered and @pending == old @pending
+
+  possible = after_silences(confirmed, @pending)
+  self = Belief { answered: @answered, confirmed, pending: @pending, possible }
 }
 
 // Returns how many blocks the unit has surely stored.

@@ -27,9 +27,14 @@ fn numbered_image(block_count: Int) -> List<u8> {
 }
 
 // The start of a download to the separate bootloader, with each of `candidates` still possible.
-pub fn world_of(truth: Behavior, block_count: Size, candidates: [Behavior] = built_in) -> World {
+pub fn world_of(
+  truth: Behavior,
+  block_count: Size,
+  candidates: [Behavior] = built_in,
+  may_fall_back: Bool = false,
+) -> World {
   firmware = image.from_bytes(numbered_image(block_count)) else panic("that's a fair size")
-  World(candidates, truth, firmware, [7; 16])
+  World(candidates, truth, firmware, [7; 16], may_fall_back)
 }
 
 // The example in README.md.

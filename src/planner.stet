@@ -208,7 +208,7 @@ fn rollover_probe_point(known: Belief) -> Size {
   rollover_position - (buffers.max() else panic("some remaining behavior wraps to zero"))
 }
 
-pub type Planner { tried: Set<Probe> }
+pub type Planner { tried: Set<Probe>, bursts: Int = 0 }
 
 pub fn Planner.new() -> Planner { Planner { tried: Set() } }
 
@@ -226,12 +226,7 @@ fn Planner.best_burst(edit self, known: Belief, last: Size) -> List<Frame> {
 }
 
 // Returns the frames of the next burst.
-pub fn Planner.propose(
-  edit self,
-  known: Belief,
-  block_count: Size,
-  burst_number: Int,
-) -> List<Frame> {
+pub fn Planner.propose(edit self, known: Belief, block_count: Size) -> List<Frame> {
   proved require not known.confirmed.is_empty() and known.stored() < block_count
 
   // Whatever it probes, it offers the next block, and none beyond the image or the largest buffer.
@@ -253,7 +248,8 @@ pub fn Planner.propose(
 
   // A probe that taught nothing was either lost or quietly discarded. It's worth another try, but
   // less and less often.
-  if burst_number.is_power_of_two() { @tried.clear() }
+  @bursts += 1
+  if @bursts.is_power_of_two() { @tried.clear() }
 
   if not needs_rollover_probe(known, block_count) { return @best_burst(known, block_count) }
   point = rollover_probe_point(known)

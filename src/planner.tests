@@ -7,7 +7,7 @@ fn with_buffers(buffers: [BufferSize]) -> Belief {
 
 fn first_burst(known: Belief, block_count: Size = 100) -> List<Frame> {
   var plan = Planner()
-  plan.propose(known, block_count, 1)
+  plan.propose(known, block_count)
 }
 
 test "the probe is the one that splits the remaining buffers most evenly" {

@@ -69,10 +69,10 @@ fn explain(hazard: Hazard) -> Text {
     + "would store it as block {mistaken_for}"
 }
 
-// Returns none once no behavior is left.
+// Returns none once no behavior is left, or while a block may be misplaced.
 pub fn progress(download: Transfer) -> Text? {
   known = download.known
-  if known.confirmed.is_empty() { return none }
+  if known.confirmed.is_empty() or known.spoiled_unit() is not none { return none }
   "at block {known.stored()}: {known.behaviors().size.with_noun("behavior", "behaviors")} left, "
     + "sending {planner.window(known)} at a time"
 }
@@ -88,6 +88,9 @@ pub fn ending(download: Transfer, outcome: Outcome) -> Text {
       "complete: {blocks} in {bursts}, with {download.blocks_sent - download.block_count} sent again"
     }
     :unresolved(hazard) => "{stopped}: {explain(hazard)}"
+    :spoiled(victim) =>
+      "{stopped}: a block may be misplaced. It was sent for the kinds on the `at` line, "
+        + "and a unit whose counter wraps to {victim.behavior.rollover.name} may have taken it for another"
     :stalled => "{stopped}: the unit replies, but stores nothing more"
     :no_reply => "{stopped}: the unit doesn't reply"
     :unexplained => "{stopped}: no described behavior explains the replies"

@@ -2,6 +2,7 @@
 
 import ./behavior { Behavior, max_buffer }
 import ./belief { Belief }
+import ./journal { Entry }
 import ./model { Ack, Block, Frame, Unit }
 import ./planner { Planner }
 
@@ -28,6 +29,7 @@ pub spec fn Hazard.is_real(self, known: Belief, position: Size) -> Bool {
 pub type Outcome =
   | complete
   | unresolved(Hazard)  // the safe blocks were used up, and the other isn't safe
+  | spoiled(Unit)       // in this state, it has misplaced a block from before the fallback
   | stalled             // the unit replies, but stores nothing
   | no_reply
   | unexplained  // no described behavior gives these replies
@@ -43,17 +45,35 @@ pub type Transfer {
   pub readonly bursts: Int = 0,
   pub readonly blocks_sent: Int = 0,
   pub readonly stored: Size = 0,  // as of the latest step
+  // each frame up to the latest that was answered, or none if the transfer can't fall back
+  pub readonly entries: List<Entry>?,
+  pub readonly has_fallen_back: Bool = false,
   plan: Planner,
   attempts: Int = 0,  // bursts since `stored` last grew
   polls: Int = 0,     // polls since the latest burst or new reply
 }
   claim 0 <= @attempts <= max_attempts and 0 <= @polls <= max_polls
-  // No remaining model has fewer blocks than `stored`, is a lap ahead of it, or is past the image.
+  // No remaining model has fewer blocks than `stored`.
   claim every unit in @known.possible { unit.stored >= @stored }
-  claim @known.is_within(min(@stored + max_buffer, @block_count))
+  // Nor has one that every frame was checked against misplaced a block, got a lap ahead, or gone
+  // past the image.
+  claim @has_fallen_back
+    or (@known.is_clean() and @known.is_within(min(@stored + max_buffer, @block_count)))
+  // It falls back once at most.
+  claim if @has_fallen_back { @entries is none }
 
-pub fn Transfer.new(behaviors: [Behavior], block_count: Size) -> Transfer {
-  claim result.block_count == block_count
+pub fn Transfer.new(
+  behaviors: [Behavior],
+  block_count: Size,
+  may_fall_back: Bool = false,
+) -> Transfer {
+  claim result.block_count == block_count and not result.has_fallen_back
+  claim if result.entries is some(entries) {
+    may_fall_back and entries.is_empty()
+  } else {
+    not may_fall_back
+  }
+
   claim result.stored == 0 and result.attempts == 0 and result.polls == 0
   claim result.known.answered == 0 and result.known.pending.is_empty()
 
@@ -63,7 +83,38 @@ pub fn Transfer.new(behaviors: [Behavior], block_count: Size) -> Transfer {
       == (behaviors.has(unit.behavior) and unit == Unit { behavior: unit.behavior })
   }
 
-  Transfer { known: Belief(behaviors), block_count, plan: Planner() }
+  entries = if may_fall_back { List<Entry>() } else { none }
+  Transfer { known: Belief(behaviors), block_count, entries, plan: Planner() }
+}
+
+// Returns the same download, going on with those of `behaviors` that explain every reply so far.
+pub fn Transfer.fall_back(self, behaviors: [Behavior]) -> Transfer {
+  require @entries is not none
+  claim if @entries is some(entries) {
+    every unit: Unit {
+      result.known.confirmed.has(unit) == journal.explains(unit, behaviors, entries)
+    }
+  }
+
+  claim result.known.answered == @known.answered and result.known.pending == @known.pending
+  claim result.block_count == @block_count and result.has_fallen_back
+  claim result.attempts == 0 and result.polls == @polls
+
+  entries = @entries else panic("it may fall back")
+  var known = @known
+  known.replace_confirmed(journal.replay(behaviors, entries))
+  proof belief.units_only_advance(known.confirmed, known.pending)
+  Transfer {
+    known,
+    block_count: @block_count,
+    bursts: @bursts,
+    blocks_sent: @blocks_sent,
+    stored: if known.confirmed.is_empty() { @stored } else { known.stored() },
+    entries: none,
+    has_fallen_back: true,
+    plan: Planner(),
+    polls: @polls,
+  }
 }
 
 // Returns true until a reply has accounted for every block that was sent.
@@ -74,7 +125,7 @@ pub fn Transfer.is_waiting(self) -> Bool {
 }
 
 spec fn Transfer.is_unfinished(self) -> Bool {
-  any unit in @known.confirmed { unit.stored < @block_count }
+  not @known.is_clean() or any unit in @known.confirmed { unit.stored < @block_count }
 }
 
 // How many bursts have been sent since a reply last showed another block to be stored.
@@ -88,18 +139,22 @@ spec fn Transfer.is_out_of_polls(self) -> Bool {
 }
 
 spec fn Transfer.is_out_of_tries(self) -> Bool {
-  @is_unfinished() and not @is_waiting() and @tries() >= 16
+  @is_unfinished() and @known.is_clean() and not @is_waiting() and @tries() >= 16
 }
 
 pub fn Transfer.observe(edit self, serial: u32, ack: Ack) {
   claim @known.has_learned(old @known, serial, ack)
-  claim identical(self, Transfer { ..old self, known: @known, polls: @polls })
+  claim identical(self, Transfer { ..old self, known: @known, entries: @entries, polls: @polls })
 
   // No poll that was sent before a new reply counts toward giving up for silence.
   claim @polls == if @known.answered > old @known.answered { 0 } else { old @polls }
   claim @work_left() <= (old self).work_left()
 
   answered = @known.answered
+  if edit @entries is some(entries) and answered < serial < @known.next_serial() {
+    journal.record(edit entries, @known.pending[..serial - answered], ack)
+  }
+
   @known.observe(serial, ack)
   if @known.answered > answered { @polls = 0 }
 }
@@ -110,10 +165,11 @@ spec fn is_disputed(known: Belief, position: Size) -> Bool {
 }
 
 fn why_stuck(known: Belief, position: Size) -> Outcome {
-  proved require every unit in known.possible {
-    position - 1 <= unit.stored < position + max_buffer
-  }
+  proved require every unit in known.possible { position - 1 <= unit.stored }
 
+  // Transfer's claims give this until a fallback. After one, the models agree on the counter of
+  // the last block stored, and none has misplaced a block, so they're within a block or two.
+  require known.possible.all(unit => unit.stored < position + max_buffer)
   claim if is_disputed(known, position) { result is :unresolved(_) } else { result is :stalled }
   claim if result is :unresolved(hazard) { hazard.is_real(known, position) }
 
@@ -150,7 +206,7 @@ fn Transfer.send(edit self, proposed: [Frame]) -> Step {
 // the polls left for the next of those. Each step that sends makes this smaller, no reply makes it
 // larger, and no part goes below 0, so every download ends.
 pub spec fn Transfer.work_left(self) -> (Int, Int, Int) {
-  bursts = (@block_count - @stored) * (max_attempts + 1) + max_attempts - @attempts
+  bursts = max(@block_count - @stored, 0) * (max_attempts + 1) + max_attempts - @attempts
   last_block =
     @known.pending.find_last_where(frame => frame is :block(_)) else return (bursts, 0, 0)
   (bursts, last_block + 1, max_polls - @polls)
@@ -171,6 +227,10 @@ pub fn Transfer.next_step(edit self) -> Step {
       }
   }
 
+  // While a block may have been misplaced, it sends no other.
+  claim @known.is_clean() == (old @known).is_clean()
+  claim if result is :send(burst) and not @known.is_clean() { burst.frames == [:poll] }
+
   // It only sends blocks that the image has, and can't go on sending forever.
   claim if result is :send(burst) {
     @work_left() < (old self).work_left()
@@ -182,14 +242,18 @@ pub fn Transfer.next_step(edit self) -> Step {
 
   // It goes by the blocks that every remaining model has stored.
   claim @block_count == old @block_count
+  claim @entries == old @entries and @has_fallen_back == old @has_fallen_back
   claim @stored == if @known.confirmed.is_empty() { old @stored } else { (old @known).stored() }
 
   claim (result is :stop(:complete))
     == (not @known.confirmed.is_empty()
+      and @known.is_clean()
       and every unit in @known.confirmed { unit.stored >= @block_count })
 
   // It gives up exactly when NOTES.md says, and for the reason that it gives.
   claim (result is :stop(:unexplained)) == @known.confirmed.is_empty()
+  claim (result is :stop(:spoiled(_))) == (not @known.is_clean() and not (old self).is_waiting())
+  claim if result is :stop(:spoiled(victim)) { @known.possible.has(victim) and victim.is_spoiled }
   claim (result is :stop(:no_reply)) == (old self).is_out_of_polls()
   claim (result is :stop(:unresolved(_) | :stalled)) == (old self).is_out_of_tries()
   claim if (old self).is_out_of_tries() {
@@ -220,7 +284,8 @@ pub fn Transfer.next_step(edit self) -> Step {
   prove stored >= @stored
   if stored > @stored { @attempts = 0 }
   @stored = stored
-  if stored >= @block_count { return :stop(:complete) }
+  spoiled = @known.spoiled_unit()
+  if stored >= @block_count and spoiled is none { return :stop(:complete) }
 
   if @is_waiting() {
     if @polls >= max_polls { return :stop(:no_reply) }
@@ -228,9 +293,11 @@ pub fn Transfer.next_step(edit self) -> Step {
     return @send([:poll])
   }
 
+  // Even if the block only waits in the buffer, filling the gap before it would store it.
+  if spoiled is some(victim) { return :stop(:spoiled(victim)) }
   if @attempts >= max_attempts { return :stop(why_stuck(@known, stored + 1)) }
   @attempts += 1
   @bursts += 1
   @polls = 0
-  @send(@plan.propose(@known, @block_count, @bursts))
+  @send(@plan.propose(@known, @block_count))
 }

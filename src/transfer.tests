@@ -395,3 +395,173 @@ test "the states stay few, however many behaviors there are and whichever blocks
 
   expect download.device.blocks_stored == missing - 1
 }
+
+fn no_frame(_frame: Frame) -> Bool { false }
+
+fn no_reply() -> Bool { false }
+
+// Runs a download that starts with the `listed` behaviors, and falls back on `others` too if they
+// are all crossed out. `truth` is in one of the two lists.
+fn run_with_fallback(
+  truth: Behavior,
+  block_count: Size,
+  listed: [Behavior],
+  others: [Behavior],
+  loses_frame: fn(Frame) -> Bool = no_frame,
+  loses_reply: fn() -> Bool = no_reply,
+) -> Run {
+  var download = world_of(truth, block_count, listed, may_fall_back: true)
+  loop {
+    burst = match download.step() {
+      :send(next) => next
+      :stop(:unexplained) => {
+        download.fall_back(listed + others)
+        continue
+      }
+      :stop(outcome) => return judge(download, truth, outcome)
+    }
+
+    for offset, frame in burst.frames {
+      if download.is_described and frame is :block(_) {
+        expect not download.unit().is_spoiled and not download.unit().misplaces(frame)
+      }
+
+      if loses_frame(frame) { continue }
+      next_reply = download.replies.size
+      download.deliver_frame(u32(burst.first_serial + offset))
+      if download.replies.size > next_reply and not loses_reply() {
+        download.deliver_reply(next_reply)
+      }
+    }
+  }
+}
+
+// Until it falls back, the server takes the operator's word, and nothing is promised if that's
+// wrong.
+fn judge(download: World, truth: Behavior, outcome: Outcome) -> Run {
+  if download.is_described and outcome is not :spoiled(_) {
+    return finish(download, truth, outcome)
+  }
+
+  if download.is_described { expect download.server.known.behaviors().has(truth) }
+  Run { outcome, transfer: download.server, device: download.device }
+}
+
+test "a unit that's listed is served just as if there were no fallback" (
+  truth: Behavior,
+  others: List<Behavior>,
+  seed: u32,
+) {
+  listed = others.first_items(3) + [truth]
+  var out = random.new(seed), back = random.new(seed + u64(1))
+  plain = run(truth, 270, _ => out.below(5) == 0, () => back.below(5) == 0, listed)
+
+  out = random.new(seed)
+  back = random.new(seed + u64(1))
+  ended =
+    run_with_fallback(truth, 270, listed, widest, _ => out.below(5) == 0, () => back.below(5) == 0)
+  expect ended.outcome == plain.outcome and ended.device == plain.device
+  expect Transfer { ..ended.transfer, entries: none } == plain.transfer
+}
+
+test "a unit whose interval isn't listed falls back, and is identified as usual" (truth: BuiltIn) {
+  listed = Behavior { ..typical, buffer: each(1, 8), ack_interval: truth.ack_interval % 8 + 1 }
+  ended = run_with_fallback(truth, 100, [listed], built_in)
+  expect ended.transfer.has_fallen_back and ended.outcome == :complete
+  expect ended.transfer.known.behaviors() == run_cleanly(truth, 100).transfer.known.behaviors()
+}
+
+test "after a fallback, no block is misplaced, and no spoiled image is called complete" (
+  truth: Behavior,
+  listed: Behavior,
+  others: List<Behavior>,
+  seed: u32,
+) {
+  set_time_limit(120s)
+
+  // With the unit's own interval, the line may last until the rollover or beyond.
+  twins = ([listed] + others).map(other => Behavior { ..other, ack_interval: truth.ack_interval })
+  loss = each(0, 3, 20)
+  var out = random.new(seed), back = random.new(seed + u64(1))
+  _ = run_with_fallback(
+    truth,
+    256 + seed % 16,
+    twins[..1],
+    twins[1..] + [truth],
+    _ => out.below(100) < loss,
+    () => back.below(100) < loss,
+  )
+}
+
+test "a unit that has stored a block in the wrong place is stopped, and not called complete" {
+  truth = Behavior { ..typical, ack_interval: 4, acks_discards: false, rollover: :one }
+  ended = run_with_fallback(truth, 300, [Behavior { ..truth, buffer: 6, rollover: :zero }], [truth])
+  :spoiled(victim) = ended.outcome else panic("it should be spoiled")
+  expect victim.behavior == truth and ended.transfer.stored == ended.device.blocks_stored
+}
+
+test "a unit that has stored as many blocks as the image has isn't complete if one is misplaced" {
+  listed = Behavior { ..typical, acks_discards: false, rollover: :one }
+  truth = Behavior { ..listed, buffer: 6, rollover: :zero }
+
+  // It holds the rollover probe as block 257.
+  ended =
+    run_with_fallback(truth, each(256, 257), [listed, Behavior { ..truth, buffer: 4 }], [truth])
+  expect ended.outcome is :spoiled(_) and ended.device.blocks_stored == 257
+}
+
+test "a misplaced block that waits in the buffer isn't brought into the flash" {
+  ended = run_with_fallback(typical, 300, [Behavior { ..typical, rollover: :one }], [typical])
+  expect ended.outcome is :spoiled(_) and ended.device.blocks_stored == 255
+}
+
+test "a unit that only discarded a block at the rollover goes on" {
+  truth = Behavior { ..typical, rollover: :one }
+  ended = run_with_fallback(truth, 300, [typical], [truth])
+  expect ended.transfer.has_fallen_back and ended.outcome == :complete
+}
+
+test "blocks that are on their way at a fallback are accounted for before it goes on" {
+  listed = Behavior { ..typical, buffer: 6 }
+  truth = Behavior { ..listed, rollover: :one }
+  block_count = each(257, 258)
+  var download = world_of(truth, block_count, [listed], may_fall_back: true)
+
+  // The reply to block 256 crosses the line out, and the rest were sent with it.
+  while download.step() is :send(burst) {
+    for offset, frame in burst.frames {
+      if frame is :block(block) and block.position > 256 { break }
+      download.deliver_frame(u32(burst.first_serial + offset))
+      download.deliver_reply(download.replies.size - 1)
+    }
+  }
+
+  download.fall_back([listed, truth])
+  :send(poll) = download.step() else panic("it should poll")
+  expect poll.frames == [:poll]
+
+  is_lost = each(true, false)
+  if not is_lost {
+    download.deliver_frame(u32(poll.first_serial - 1 - (block_count - 256)))
+  }
+
+  download.deliver_frame(u32(poll.first_serial))
+  download.deliver_reply(download.replies.size - 1)
+
+  // The reply shows whether block 257 was taken for 256, but not whether 258 waits as 257.
+  step = download.step()
+  expect if is_lost and block_count == 257 { step is :send(_) } else { step is :stop(:spoiled(_)) }
+}
+
+test "a unit may fall back laps into a download, and is then probed afresh" {
+  listed = Behavior { ..typical, buffer: 2, acks_discards: false }
+  truth = Behavior { ..listed, buffer: 1, acks_discards: true }
+  var is_lost = false
+  ended = run_with_fallback(truth, 700, [listed], built_in, frame => {
+    if is_lost or frame is not :block(Block { position: 601, .. }) { return false }
+    is_lost = true
+    true
+  })
+
+  expect ended.outcome == :complete and ended.transfer.known.behaviors() == Set.of([truth])
+}

@@ -22,6 +22,7 @@ table Kind | code: u8 {
 table end_code(outcome: Outcome) -> u8 {
   :complete      => 0
   :unresolved(_) => 1
+  :spoiled(_)    => 1
   :stalled       => 2
   :no_reply      => 3
   :unexplained   => 4
