@@ -77,6 +77,9 @@ pub fn progress(download: Transfer) -> Text? {
     + "sending {planner.window(known)} at a time"
 }
 
+// `line` is the number of the unit's `at` line.
+pub fn mismatch(line: Int) -> Text { "doesn't match line {line} of the units file" }
+
 pub fn ending(download: Transfer, outcome: Outcome) -> Text {
   claim result.starts_with("complete") == (outcome is :complete)
 

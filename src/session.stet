@@ -1,6 +1,7 @@
 // One unit's download, on a socket of its own.
 
 import addr { Addr, Endpoint }
+import cores
 import net
 import tasks
 import ./behavior { Behavior }
@@ -32,6 +33,9 @@ fn Settings.behaviors_at(self, address: Addr) -> List<Behavior> {
 
   if @described is some(units) { units.narrow(@behaviors, address) } else { @behaviors }
 }
+
+// Returns the number of the address's `at` line, if it has one.
+fn Settings.line_for(self, address: Addr) -> Int? { @described?.placements.get(address)?.line }
 
 type Session { socket: net.Socket, unit: net.Peer, name: Text, token: List<u8> }
 
@@ -101,9 +105,24 @@ pub fn run(unit: net.Peer, endpoint: Endpoint, settings: Settings) {
 
   // It drives one Transfer as proofs/world.stet does.
   claim Transfer.new.calls.size <= 1
-  claim before Transfer.new(behaviors, block_count) {
+  claim before Transfer.new(behaviors, block_count, may_fall_back) {
     behaviors == settings.behaviors_at(endpoint.address)
       and block_count == settings.firmware.block_count()
+      and may_fall_back == (settings.line_for(endpoint.address) is not none)
+  }
+
+  // It names the address's own line, once, and only when all that the line allows is crossed out.
+  claim report.mismatch.calls.size <= 1
+  claim before report.mismatch(line) {
+    settings.line_for(endpoint.address) == line
+      and last Transfer.next_step returned :stop(:unexplained)
+  }
+
+  // Only then does it fall back, and on all of the file's kinds.
+  claim before Transfer.fall_back(_, behaviors) {
+    report.mismatch called
+      and settings.described is some(units)
+      and behaviors == units.without_placements().narrow(settings.behaviors, endpoint.address)
   }
 
   // Each frame that it builds is one that was planned, under the serial number that it was given.
@@ -126,11 +145,16 @@ pub fn run(unit: net.Peer, endpoint: Endpoint, settings: Settings) {
     last Transfer.next_step returned :stop(ended) and ended == outcome
   }
 
-  // The kinds that it names are those of this address, and of the behaviors in the verdict.
+  // The kinds that it names have the behaviors in the verdict, and are those of this address unless
+  // the unit didn't match them.
   claim before report.kind_line(kinds) {
     settings.described is some(units)
       and last report.verdict(remaining) returned _
-      and kinds == units.remaining_kinds(remaining, endpoint.address)
+      and if report.mismatch called {
+        kinds == units.without_placements().remaining_kinds(remaining, endpoint.address)
+      } else {
+        kinds == units.remaining_kinds(remaining, endpoint.address)
+      }
   }
 
   name = "{endpoint}"
@@ -141,13 +165,29 @@ pub fn run(unit: net.Peer, endpoint: Endpoint, settings: Settings) {
   if not session.offer(settings) { return }
   session.print("started: {settings.firmware.block_count().with_noun("block", "blocks")}")
 
-  var download = Transfer(settings.behaviors_at(endpoint.address), settings.firmware.block_count())
-  outcome = session.deliver(edit download, settings) else return
+  at_line = settings.line_for(endpoint.address)
+  var download = Transfer(
+    settings.behaviors_at(endpoint.address),
+    settings.firmware.block_count(),
+    may_fall_back: at_line is not none,
+  )
+  var outcome = session.deliver(edit download, settings) else return
+  if outcome is :unexplained and at_line is some(line) and settings.described is some(units) {
+    session.print(report.mismatch(line))
+    behaviors = units.without_placements().narrow(settings.behaviors, endpoint.address)
+
+    // Replaying a long download takes a while, and mustn't hold the others up.
+    download = cores.compute(() => download.fall_back(behaviors)) else return
+    if report.progress(download) is some(news) { session.print(news) }
+    outcome = session.deliver(edit download, settings) else return
+  }
+
   session.send(wire.end_packet(session.token, outcome))
   session.print(report.ending(download, outcome))
   remaining = download.known.behaviors()
   session.print(report.verdict(remaining))
   if settings.described is some(units) {
-    session.print(report.kind_line(units.remaining_kinds(remaining, endpoint.address)))
+    allowed = if download.has_fallen_back { units.without_placements() } else { units }
+    session.print(report.kind_line(allowed.remaining_kinds(remaining, endpoint.address)))
   }
 }

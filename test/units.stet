@@ -1,4 +1,5 @@
-// Checks that what a units file says of one address doesn't affect a download at another.
+// Checks that what a units file says of one address doesn't affect a download at another, and
+// that one unit's fallback doesn't affect the others.
 // A scene can't show this, since all of its clients have the same address.
 import exec
 import io
@@ -10,6 +11,7 @@ import /demo/client
 import /demo/radio { Habits }
 
 const listed: Host = "127.0.0.2"
+const listed_second: Host = "127.0.0.3"
 const unlisted: Host = "127.0.0.1"
 
 const units = """
@@ -19,12 +21,20 @@ const units = """
   kind mk4 buffer 4 ack 2 discards quietly wraps any
   kind mk5 buffer 6 ack 4 discards quietly wraps zero
   at 127.0.0.2 mk2
+  at 127.0.0.3 mk1
   """
 
 const mk1 = Habits { buffer: 1, ack_every: 1, is_quiet: false, wraps_to: 0 }
 const mk2 = Habits { buffer: 4, ack_every: 4, is_quiet: true, wraps_to: 1 }
 
-data Case { from: Host, habits: Habits, end_code: u8, verdict: Text, kinds: Text }
+data Case {
+  from: Host,
+  habits: Habits,
+  mismatched_line: Int? = none,
+  end_code: u8,
+  verdict: Text,
+  kinds: Text,
+}
 
 const cases: List<Case> = [
   Case {
@@ -51,13 +61,30 @@ const cases: List<Case> = [
   Case {
     from: listed,
     habits: mk1,
+    mismatched_line: 6,
+    end_code: 0,
+    verdict: "must be: buffer 1, acknowledges every 1, discards openly, wraps to zero",
+    kinds: "mk1",
+  },
+  Case {
+    from: listed_second,
+    habits: mk2,
+    mismatched_line: 7,
+    end_code: 1,
+    verdict: "is one of 2: buffer 4 or 6, acknowledges every 4, discards quietly, wraps to one or zero",
+    kinds: "mk2 or mk5",
+  },
+  Case {
+    from: listed,
+    habits: Habits { buffer: 3, ack_every: 7, is_quiet: false, wraps_to: 0 },
+    mismatched_line: 6,
     end_code: 4,
     verdict: "is none of the described units",
     kinds: "none of those listed",
   },
 ]
 
-// Whether some download from the case's address has a report that ends as the case says.
+// Whether some download from the case's address has the report that the case describes.
 fn is_reported(case: Case, output: Str) -> Bool {
   var reports = Map<Str, List<Str>>()
   for line in output.lines() {
@@ -65,8 +92,10 @@ fn is_reported(case: Case, output: Str) -> Bool {
     if unit.starts_with("{case.from}:") { reports.get_or_insert(unit, []).push(news else "") }
   }
 
+  mismatch = case.mismatched_line.map(line => "doesn't match line {line} of the units file") else ""
   reports.any(
     (_, report) => report.last_items(2).join("\n") == "{case.verdict}\nkind: {case.kinds}"
+      and report.filter(line => line.starts_with("doesn't match")).join("\n") == mismatch
   )
 }
 
