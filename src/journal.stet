@@ -35,16 +35,34 @@ pub fn record(edit entries: List<Entry>, frames: [Frame], ack: Ack) {
   }
 }
 
+// Returns false if the next reply in `later` shows a block to be stored that this unit lacks, and
+// isn't sent again before that reply.
+fn may_give_next_reply(unit: Unit, later: [Entry]) -> Bool {
+  rollover = unit.behavior.rollover
+  for entry in later {
+    if entry.frame is :block(block) and block.counter == rollover.counter_for(unit.stored + 1) {
+      return true
+    }
+
+    if entry.ack is some(ack) { return ack.counter == rollover.counter_for(unit.stored) }
+  }
+
+  true
+}
+
 // Returns each state that a unit with one of these behaviors could be in after the last entry.
 pub fn replay(behaviors: [Behavior], entries: [Entry]) -> Set<Unit> {
   claim every unit: Unit { result.has(unit) == explains(unit, behaviors, entries) }
 
   var units = belief.fresh_units(behaviors)
-  for entry in entries {
+  for at, entry in entries {
     units = match entry.ack {
       some(ack) => after_reply(units, entry.frame, ack)
       none => after_silence(units, entry.frame)
     }
+
+    // The reply would cross these out anyway, but each block until then would double them.
+    units.retain(unit => may_give_next_reply(unit, entries[at + 1..]))
   }
 
   units

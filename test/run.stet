@@ -6,7 +6,7 @@ import random
 import settings
 import tasks
 import /demo/client
-import /demo/radio { Habits }
+import /demo/radio { Habits, Radio }
 
 const max_image_size = 64 * 1024 * 1024
 
@@ -59,6 +59,43 @@ fn save_largest_units_file() {
   io.save("largest.txt", text)
 }
 
+// This unit passes for the listed one until it misses a block, and then has to discard another.
+const swapped = Habits { buffer: 4, ack_every: 16, is_quiet: false, wraps_to: 0 }
+
+const out_of_date = """
+  kind all buffer 1-16 ack 1-16 discards any wraps any
+  kind listed buffer 8 ack 16 discards quietly wraps zero
+  at 127.0.0.1 listed
+  """
+
+// Returns the swapped unit, after a download that lost only the block after `stored`.
+fn download_with_one_loss(port: net.Port, stored: Int) -> Radio {
+  socket = net.listen_udp("127.0.0.1", 0)
+  _ = Udp.send(socket, "127.0.0.1", port, radio.hello())
+  (server, offer) = receive(socket)
+  var device = radio.take_offer(swapped, offer) else panic("that isn't an offer")
+  _ = Udp.reply(socket, server, device.accept())
+
+  var has_lost_one = false
+  while device.end_code is none {
+    (_, bytes) = receive(socket)
+    if not has_lost_one and device.blocks_stored == stored and bytes[0] == 4 {
+      has_lost_one = true
+    } else if device.hear(bytes) is some(ack) {
+      _ = Udp.reply(socket, server, ack)
+    }
+  }
+
+  device
+}
+
+fn receive(socket: net.Socket) -> (net.Peer, List<u8>) {
+  var bytes = List<u8>()
+  :ok(_, sender) = tasks.limit_waits(5s, () => Udp.receive(socket, edit bytes, 1024))
+    else panic("the server fell silent")
+  (sender, bytes)
+}
+
 fn main() {
   port = settings.port("PORT") else panic("PORT isn't set")
 
@@ -81,6 +118,14 @@ fn main() {
   ) {
     panic("the units file was refused")
   }
+
+  io.save("out_of_date.txt", out_of_date)
+  served_late = with_server(port, ["--units", "out_of_date.txt"], () => {
+    device = download_with_one_loss(port, 131_000)
+    if device.end_code != 0 or device.flash != largest { panic("a late fallback lacks the image") }
+  })
+
+  if not served_late { panic("the out-of-date units file was refused") }
 
   _ = save_image(max_image_size + 1)
   if with_server(port, [], () => {}) { panic("an image over the limit was accepted") }
