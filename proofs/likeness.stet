@@ -49,15 +49,14 @@ pub fn hear_alike(
   frame: Frame,
   firmware: Image,
 ) -> List<u8>? {
-  proved require is_like(unit, device) and device.agrees_with(firmware.bytes)
-  proved require serial > device.serial and unit.stored <= firmware.block_count()
-  proved require frame.is_within(firmware.block_count()) and not unit.misplaces(frame)
+  proved require is_like(unit, device) and (unit.is_spoiled or device.agrees_with(firmware.bytes))
+  proved require serial > device.serial and frame.is_within(firmware.block_count())
 
   claim device.serial == serial and device.token == old device.token
 
-  // It does what the model does, and the block's bytes go where they belong.
+  // It does what the model does, and the bytes go where they belong unless the model is spoiled.
   claim unit == (old unit).hear(frame).unit and is_like(unit, device)
-  claim device.agrees_with(firmware.bytes)
+  claim unit.is_spoiled or device.agrees_with(firmware.bytes)
 
   // It replies just when the model does, and the server reads the same answer.
   claim match (old unit).hear(frame).ack {
@@ -75,14 +74,14 @@ pub fn hear_alike(
     :poll => packet[0] == 5
   }
 
-  // Both discard the block, or both take it for the right position and gain no other.
+  // Both discard the block, or both take it for the same position and gain no other.
   proof counters_agree(unit.behavior)
-  spec taken = if frame is :block(block) { unit.position_for(block.counter) } else { none }
+  taken = if frame is :block(block) { unit.position_for(block.counter) } else { none }
   prove if frame is :block(block) {
-    if taken is none {
-      every position: Int { not device.would_take(block.counter, position) }
+    if taken is some(place) {
+      device.would_take(block.counter, place)
     } else {
-      device.would_take(block.counter, block.position)
+      every position: Int { not device.would_take(block.counter, position) }
     }
   }
 

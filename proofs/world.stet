@@ -2,12 +2,14 @@
 //
 // A World joins the server's Transfer to the bootloader in demo/radio.stet, by real packets. Its
 // methods may be called in any order, so the link may lose, delay, repeat or reorder any frame or
-// reply, and the server may time out at any moment.
+// reply, and the server may time out at any moment. It may also begin without the unit's own
+// behavior, as it does if an `at` line is out of date, and fall back on others.
 
 import /demo/radio { Radio }
 import /src/behavior { Behavior }
-import /src/belief { is_reachable, reaction_to }
+import /src/belief { Belief, is_reachable, reaction_to }
 import /src/image { Image }
+import /src/journal { Entry, explains }
 import /src/model { Ack, Frame, Reaction, Unit }
 import /src/transfer { Step, Transfer }
 import /src/wire
@@ -28,11 +30,25 @@ pub type World {
   }
 
   // What the unit really is never gets crossed out.
-  claim any unit in @server.known.confirmed { habits_of(unit.behavior) == @device.habits }
+  claim if @is_described {
+    any unit in @server.known.confirmed { habits_of(unit.behavior) == @device.habits }
+  }
 
   // Its flash holds the start of the image, and at least as many blocks as the server says.
-  claim @device.flash == @firmware.bytes[..min(@device.blocks_stored * 512, @firmware.bytes.size)]
-  claim @server.stored <= @device.blocks_stored
+  claim if @is_trusted() {
+    @device.flash == @firmware.bytes[..min(@device.blocks_stored * 512, @firmware.bytes.size)]
+  }
+
+  claim if @is_described { @server.stored <= @device.blocks_stored }
+
+  // That holds throughout for a unit that's described from the start, which never falls back. After
+  // a fallback, it holds from when no model is spoiled.
+  claim if @is_described and not @server.has_fallen_back { @is_trusted() }
+  claim every method {
+    (if old @is_described {
+      @is_described and @server.has_fallen_back == old @server.has_fallen_back
+    }) and (if (old self).is_trusted() { @is_trusted() })
+  }
 
   // The rest say why. The server has a true record of what it sent.
   claim @server.block_count == @firmware.block_count()
@@ -42,9 +58,45 @@ pub type World {
 
   // The history leads to the bootloader's state, by way of a state that the server has confirmed.
   claim @history.size == @device.serial + 1 and is_course(@history, @frames)
-  claim is_like(@history[@device.serial], @device) and @device.agrees_with(@firmware.bytes)
-  claim @server.known.confirmed.has(@history[@server.known.answered])
+  claim @history[0] == Unit { behavior: @history[0].behavior }
+  claim is_like(@history[@device.serial], @device)
+  claim @history[@device.serial].is_spoiled or @device.agrees_with(@firmware.bytes)
+  claim if @is_described {
+    @server.known.confirmed.has(@history[@server.known.answered])
+  }
+  claim if @is_described { @server.known.possible.has(@history[@device.serial]) }
   claim every reply in @replies { is_true(reply, @device.token, @history, @frames) }
+  claim if @server.entries is some(entries) {
+    entries.size == @server.known.answered and is_journal(entries, @history)
+  }
+
+// Whether the server knows of the unit's behavior, and suspects no block of being misplaced.
+pub spec fn World.is_trusted(self) -> Bool { @is_described and @server.known.is_clean() }
+
+// Whether these entries are true of the start of the history.
+spec fn is_journal(entries: [Entry], history: [Unit]) -> Bool {
+  entries.size < history.size
+    and every at in 0..entries.size { entries[at].allows(history[at], history[at + 1]) }
+}
+
+proof fn keeps_its_behavior(history: [Unit], frames: [Frame], end: Int) {
+  require is_course(history, frames) and 0 <= end < history.size
+  decreases end
+  claim history[end].behavior == history[0].behavior
+
+  if end > 0 { keeps_its_behavior(history, frames, end - 1) }
+}
+
+// A replay of a true journal keeps the state that the unit was really in.
+proof fn stays_explained(history: [Unit], entries: [Entry], behaviors: [Behavior], end: Int) {
+  require is_journal(entries, history) and 0 <= end <= entries.size
+  require history[0] == Unit { behavior: history[0].behavior }
+    and behaviors.has(history[0].behavior)
+  decreases end
+  claim explains(history[end], behaviors, entries[..end])
+
+  if end > 0 { stays_explained(history, entries, behaviors, end - 1) }
+}
 
 // Whether each state follows from the one before, by hearing the next frame or by missing it.
 spec fn is_course(history: [Unit], frames: [Frame]) -> Bool {
@@ -84,6 +136,20 @@ proof fn stays_reachable(
   if start < end { stays_reachable(history, frames, starts, start, end - 1) }
 }
 
+// So the state at the end of such a course is one that the server thinks possible.
+proof fn stays_possible(history: [Unit], frames: [Frame], known: Belief) {
+  require is_course(history, frames) and known.answered < history.size
+  require known.pending == frames[known.answered..] and known.confirmed.has(history[known.answered])
+  claim known.possible.has(history[history.size - 1])
+  claim history[history.size - 1].behavior == history[known.answered].behavior
+    and history[history.size - 1].stored >= history[known.answered].stored
+
+  end = history.size - 1
+  stays_reachable(history, frames, known.confirmed, known.answered, end)
+  prove known.pending[..end - known.answered] == frames[known.answered..end]
+  belief.losses_change_nothing(known.confirmed, known.pending, end - known.answered)
+}
+
 // Begins a download to a unit that behaves as `truth` does, and has accepted the offer.
 pub fn World.new(
   behaviors: [Behavior],
@@ -114,26 +180,33 @@ pub fn World.unit(self) -> Unit { @history[@device.serial] }
 
 // The server takes its next step, having heard enough or waited too long.
 pub fn World.step(edit self) -> Step {
-  claim if result is :stop(:complete) { @device.flash == @firmware.bytes }
-  claim result is not :stop(:unexplained)
+  claim if @is_described and result is :stop(:complete) { @device.flash == @firmware.bytes }
+  claim if @is_described { result is not :stop(:unexplained) }
+  claim if @is_described and result is :send(burst) { @is_trusted() or burst.frames == [:poll] }
   claim if result is :send(burst) {
     burst.first_serial == (old @frames).size + 1 and @frames == old @frames + burst.frames
   }
 
-  proof stays_reachable(
-    @history, @frames, @server.known.confirmed, @server.known.answered, @device.serial,
-  )
   step = @server.next_step()
   if step is :send(burst) { @frames.extend(burst.frames) }
+  proof if @is_described { stays_possible(@history, @frames, @server.known) }
   step
 }
 
 // The server has crossed out all of its behaviors, and falls back on these.
 pub fn World.fall_back(edit self, behaviors: [Behavior]) {
   require @server.entries is not none and @server.known.confirmed.is_empty()
+  claim @is_described == behaviors.has(@unit().behavior)
+
+  proof keeps_its_behavior(@history, @frames, @device.serial)
+  @is_described = behaviors.has(@history[0].behavior)
+  proof if @is_described and @server.entries is some(entries) {
+    stays_explained(@history, entries, behaviors, entries.size)
+    prove entries[..entries.size] == entries
+  }
 
   @server = @server.fall_back(behaviors)
-  @is_described = behaviors.has(@history[0].behavior)
+  proof if @is_described { stays_possible(@history, @frames, @server.known) }
 }
 
 // The frame with this serial number reaches the unit.
@@ -153,17 +226,10 @@ pub fn World.deliver_frame(edit self, serial: u32) {
     return
   }
 
-  // The unit missed the frames in between, so it's in a state that this one was checked against.
-  spec known = @server.known
+  // The unit missed the frames in between.
   var unit = @unit()
   @history.grow_to(serial, unit)
   prove is_course(@history, @frames) and @history[serial - 1] == unit
-  proof stays_reachable(@history, @frames, known.confirmed, known.answered, serial - 1)
-  spec at = serial - 1 - known.answered
-  prove known.pending[..at] == @frames[known.answered..serial - 1] and known.pending[at] == frame
-  prove belief.is_safe(known.confirmed, known.pending, at)
-  proof belief.losses_change_nothing(known.confirmed, known.pending, at)
-  prove known.possible.has(unit)
 
   // The history grows by one true step, which leaves the earlier replies true.
   spec before = unit
@@ -171,6 +237,7 @@ pub fn World.deliver_frame(edit self, serial: u32) {
   @history.push(unit)
   prove reaction_to(before, frame)?.unit == unit
   prove is_course(@history, @frames)
+  proof if @is_described { stays_possible(@history, @frames, @server.known) }
   prove every earlier in @replies { is_true(earlier, @device.token, @history, @frames) }
   if answer is some(reply) {
     prove is_true(reply, @device.token, @history, @frames)
@@ -186,14 +253,15 @@ pub fn World.deliver_reply(edit self, index: Size) {
   prove is_true(@replies[index], @device.token, @history, @frames)
   (serial, ack) = read_reply(@replies[index], @device.token) else return
   spec known = @server.known
-  proof if serial > known.answered {
+  proof if @is_described and serial > known.answered {
     stays_reachable(@history, @frames, known.confirmed, known.answered, serial - 1)
     prove known.pending[..serial - 1 - known.answered] == @frames[known.answered..serial - 1]
   }
 
   @server.observe(serial, ack)
-  prove @server.known.confirmed.has(@history[@server.known.answered])
-  proof stays_reachable(
-    @history, @frames, @server.known.confirmed, @server.known.answered, @device.serial,
-  )
+  prove if @is_described {
+    @server.known.confirmed.has(@history[@server.known.answered])
+  }
+
+  proof if @is_described { stays_possible(@history, @frames, @server.known) }
 }

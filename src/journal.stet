@@ -28,18 +28,56 @@ pub spec fn explains(unit: Unit, behaviors: [Behavior], entries: [Entry]) -> Boo
   }
 }
 
-// Adds these frames, of which only the last was answered.
+// Whether `entries` is `earlier` and then these frames, of which only the last was answered.
+pub spec fn has_recorded(entries: [Entry], earlier: [Entry], frames: [Frame], ack: Ack) -> Bool {
+  entries.size == earlier.size + frames.size
+    and entries[..earlier.size] == earlier
+    and every at in earlier.size..entries.size {
+      entries[at].frame == frames[at - earlier.size]
+        and if at == entries.size - 1 { entries[at].ack == ack } else { entries[at].ack is none }
+    }
+}
+
 pub fn record(edit entries: List<Entry>, frames: [Frame], ack: Ack) {
+  claim has_recorded(entries, old entries, frames, ack)
+
   for at, frame in frames {
     entries.push(Entry { frame, ack: if at == frames.size - 1 { ack } else { none } })
+  }
+}
+
+// What `may_give_next_reply` says, one entry at a time.
+spec fn is_hopeful(unit: Unit, later: [Entry]) -> Bool {
+  entry = later.first() else return true
+  if unit.needs(entry.frame) { return true }
+  if entry.ack is some(ack) {
+    return ack.counter == unit.behavior.rollover.counter_for(unit.stored)
+  }
+
+  is_hopeful(unit, later[1..])
+}
+
+// Only a hopeful state leads to one.
+proof fn hope_is_inherited(later: [Entry]) {
+  require later.size > 0
+  claim every before: Unit {
+    every after: Unit {
+      if later[0].allows(before, after) and is_hopeful(after, later[1..]) {
+        is_hopeful(before, later)
+      }
+    }
   }
 }
 
 // Returns false if the next reply in `later` shows a block to be stored that this unit lacks, and
 // isn't sent again before that reply.
 fn may_give_next_reply(unit: Unit, later: [Entry]) -> Bool {
+  claim result == is_hopeful(unit, later)
+
   rollover = unit.behavior.rollover
-  for entry in later {
+  for at, entry in later {
+    invariant is_hopeful(unit, later) == is_hopeful(unit, later[at..])
+
     if entry.frame is :block(block) and block.counter == rollover.counter_for(unit.stored + 1) {
       return true
     }
@@ -56,6 +94,14 @@ pub fn replay(behaviors: [Behavior], entries: [Entry]) -> Set<Unit> {
 
   var units = belief.fresh_units(behaviors)
   for at, entry in entries {
+    invariant every unit in units { explains(unit, behaviors, entries[..at]) }
+    invariant every unit: Unit {
+      if explains(unit, behaviors, entries[..at]) and is_hopeful(unit, entries[at..]) {
+        units.has(unit)
+      }
+    }
+
+    proof hope_is_inherited(entries[at..])
     units = match entry.ack {
       some(ack) => after_reply(units, entry.frame, ack)
       none => after_silence(units, entry.frame)

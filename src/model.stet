@@ -32,6 +32,13 @@ pub spec fn Unit.expected(self, position: Size) -> Block {
   Block { position, counter: @behavior.rollover.counter_for(position) }
 }
 
+// Whether it would take this frame for the next block to store.
+pub spec fn Unit.needs(self, frame: Frame) -> Bool {
+  frame is :block(block)
+    and Size.of(@stored + 1) is some(next)
+    and block.counter == @behavior.rollover.counter_for(next)
+}
+
 pub data Reaction { unit: Unit, ack: Ack? }
 
 // Returns the place in the buffer for a block with this counter, or none if it would be discarded.
@@ -83,7 +90,7 @@ fn Unit.acknowledge(self) -> Reaction { Unit { ..self, acks_sent: @acks_sent +% 
 fn Unit.with_slot_filled(self, slot: Int) -> Unit {
   proved require 0 <= slot < behavior.max_buffer
   claim result.behavior == @behavior and result.acks_sent == @acks_sent and result.stored >= @stored
-  claim result.is_spoiled == @is_spoiled
+  claim result.is_spoiled == @is_spoiled and if slot > 0 { result.stored == @stored }
   claim every position: Size {
     result.has(position) == (@has(position) or position == @stored + 1 + slot)
   }
@@ -100,6 +107,10 @@ fn Unit.with_slot_filled(self, slot: Int) -> Unit {
 pub fn Unit.hear(self, frame: Frame) -> Reaction {
   claim result.unit.behavior == @behavior and result.unit.stored >= @stored
   claim result.unit.is_spoiled == (@is_spoiled or @misplaces(frame))
+  claim @needs(frame) or result.unit.stored == @stored
+  claim if result.ack is some(ack) {
+    ack.counter == @behavior.rollover.counter_for(result.unit.stored)
+  }
 
   // A frame that isn't misplaced fills no position but its own.
   claim if not @misplaces(frame) {

@@ -172,7 +172,8 @@ pub fn run(unit: net.Peer, endpoint: Endpoint, settings: Settings) {
     may_fall_back: at_line is not none,
   )
   var outcome = session.deliver(edit download, settings) else return
-  if outcome is :unexplained and at_line is some(line) and settings.described is some(units) {
+  mismatched_line = if outcome is :unexplained { at_line } else { none }
+  if mismatched_line is some(line) and settings.described is some(units) {
     session.print(report.mismatch(line))
     behaviors = units.without_placements().narrow(settings.behaviors, endpoint.address)
 
@@ -187,7 +188,7 @@ pub fn run(unit: net.Peer, endpoint: Endpoint, settings: Settings) {
   remaining = download.known.behaviors()
   session.print(report.verdict(remaining))
   if settings.described is some(units) {
-    allowed = if download.has_fallen_back { units.without_placements() } else { units }
+    allowed = if mismatched_line is none { units } else { units.without_placements() }
     session.print(report.kind_line(allowed.remaining_kinds(remaining, endpoint.address)))
   }
 }

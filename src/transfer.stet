@@ -101,7 +101,7 @@ pub fn Transfer.fall_back(self, behaviors: [Behavior]) -> Transfer {
   claim result.attempts == 0 and result.polls == @polls
 
   entries = @entries else panic("it may fall back")
-  var known = @known
+  var known = copy @known
   known.replace_confirmed(journal.replay(behaviors, entries))
   proof belief.units_only_advance(known.confirmed, known.pending)
   Transfer {
@@ -145,6 +145,17 @@ spec fn Transfer.is_out_of_tries(self) -> Bool {
 pub fn Transfer.observe(edit self, serial: u32, ack: Ack) {
   claim @known.has_learned(old @known, serial, ack)
   claim identical(self, Transfer { ..old self, known: @known, entries: @entries, polls: @polls })
+
+  // The journal gains just the frames that this reply settles.
+  claim (@entries is none) == (old @entries is none)
+  claim if @entries is some(entries) and old @entries is some(earlier) {
+    journal.has_recorded(
+      entries,
+      earlier,
+      (old @known.pending)[..@known.answered - old @known.answered],
+      ack,
+    )
+  }
 
   // No poll that was sent before a new reply counts toward giving up for silence.
   claim @polls == if @known.answered > old @known.answered { 0 } else { old @polls }
@@ -206,7 +217,8 @@ fn Transfer.send(edit self, proposed: [Frame]) -> Step {
 // the polls left for the next of those. Each step that sends makes this smaller, no reply makes it
 // larger, and no part goes below 0, so every download ends.
 pub spec fn Transfer.work_left(self) -> (Int, Int, Int) {
-  bursts = max(@block_count - @stored, 0) * (max_attempts + 1) + max_attempts - @attempts
+  blocks = @block_count - @stored
+  bursts = if blocks > 0 { blocks * (max_attempts + 1) + max_attempts - @attempts } else { 0 }
   last_block =
     @known.pending.find_last_where(frame => frame is :block(_)) else return (bursts, 0, 0)
   (bursts, last_block + 1, max_polls - @polls)
@@ -276,10 +288,11 @@ pub fn Transfer.next_step(edit self) -> Step {
     }
   }
 
+  proof belief.units_only_advance(@known.confirmed, @known.pending)
+
   // With no model left, any block at all would count as safe.
   if @known.confirmed.is_empty() { return :stop(:unexplained) }
 
-  proof belief.units_only_advance(@known.confirmed, @known.pending)
   stored = @known.stored()
   prove stored >= @stored
   if stored > @stored { @attempts = 0 }
