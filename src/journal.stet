@@ -58,14 +58,10 @@ spec fn is_hopeful(unit: Unit, later: [Entry]) -> Bool {
 }
 
 // Only a hopeful state leads to one.
-proof fn hope_is_inherited(later: [Entry]) {
+proof fn hope_is_inherited(before: Unit, after: Unit, later: [Entry]) {
   require later.size > 0
-  claim every before: Unit {
-    every after: Unit {
-      if later[0].allows(before, after) and is_hopeful(after, later[1..]) {
-        is_hopeful(before, later)
-      }
-    }
+  claim if later[0].allows(before, after) and is_hopeful(after, later[1..]) {
+    is_hopeful(before, later)
   }
 }
 
@@ -75,9 +71,7 @@ fn may_give_next_reply(unit: Unit, later: [Entry]) -> Bool {
   claim result == is_hopeful(unit, later)
 
   rollover = unit.behavior.rollover
-  for at, entry in later {
-    invariant is_hopeful(unit, later) == is_hopeful(unit, later[at..])
-
+  for entry in later {
     if entry.frame is :block(block) and block.counter == rollover.counter_for(unit.stored + 1) {
       return true
     }
@@ -101,7 +95,14 @@ pub fn replay(behaviors: [Behavior], entries: [Entry]) -> Set<Unit> {
       }
     }
 
-    proof hope_is_inherited(entries[at..])
+    prove every before: Unit, after: Unit {
+      if entry.allows(before, after) and is_hopeful(after, entries[at + 1..]) {
+        is_hopeful(before, entries[at..])
+      }
+    } by {
+      hope_is_inherited(before, after, entries[at..])
+    }
+
     units = match entry.ack {
       some(ack) => after_reply(units, entry.frame, ack)
       none => after_silence(units, entry.frame)

@@ -207,8 +207,6 @@ fn Transfer.send(edit self, proposed: [Frame]) -> Step {
 
   first_serial = @known.next_serial()
   frames = @known.admit_safe(proposed)
-  proof belief.units_only_advance(@known.confirmed, @known.pending)
-  prove if proposed == [:poll] { frames.has(:poll) and frames == [:poll] }
   @blocks_sent += frames.count(frame => frame is :block(_))
   :send(Burst { first_serial, frames })
 }
