@@ -49,7 +49,7 @@ A units file looks like this:
 - A name is 1 to 32 ASCII letters, digits or hyphens. `buffer` and `ack` take a number or an inclusive range, within 1 to 16. A kind stands for every combination of its values, and kinds may overlap.
 - `at ADDRESS NAME...` says that a unit at that IPv4 or IPv6 address, from any port, is one of those kinds. Any other unit may be any kind. `--rollover` narrows both further.
 
-**The server takes your word for all this.** If a unit is none of the kinds that its address allows, it can be sent a block that it misplaces, and still be called complete.
+**The server takes your word for all this.** If a unit is none of the kinds that its address allows, then until its replies show that, it can be sent a block that it misplaces, and still be called complete.
 
 The server refuses to start, with exit 2, a reason and the number of any line at fault, for a line that doesn't fit, a backward range, a kind or address defined twice, an unknown kind, no kinds, over 100 kinds, a file that's unreadable or over 1 MiB, or a `--rollover` that leaves the file or an address no behavior.
 
@@ -62,20 +62,46 @@ That mk2 stopped after block 255, since it might have been an mk5. At 127.0.0.2 
 
 The server sends 8 blocks at a time at most. It probes for buffers of 9 to 16 one size after another, so on a clean link it takes about 100 blocks to find one of 16.
 
+### When an `at` line is out of date
+If a unit's replies cross out all that its `at` line allows, the server says so, and falls back on the file's other kinds. Here an mk1 is at 127.0.0.2:
+
+    started: 586 blocks
+    doesn't match line 6 of the units file
+    at block 4: 1 behavior left, sending 1 at a time
+    complete: 586 blocks in 583 bursts, with 0 sent again
+    must be: buffer 1, acknowledges every 1, discards openly, wraps to zero
+    kind: mk1
+
+The same download goes on from the blocks that the unit has, as if its address had no `at` line. Its earlier replies still count, and `--rollover` still narrows the kinds. If none fits, it ends with END code 4 and `kind: none of those listed`. Nothing is remembered, so the next download from that address begins with the line again.
+
+Until the fallback, blocks are only checked against the line's kinds. That matters if the unit passes for one of them as far as the rollover, and wraps the other way:
+
+- If a kind that still fits may have misplaced a block, the download stops with END code 1 and `a block may be misplaced`. That's what happens to an mk2 that's listed as an mk5. Its verdict and kind line help you mend the line.
+- If its replies never cross the line out, there's no fallback. An mk5 that's listed as an mk2 stalls after block 255, and is called an mk2.
+
+A download at a listed address keeps a record of its frames and replies, which takes about 4 MB for the largest image on a clean link. A fallback replays that on another thread, in under half a second for that image.
+
 ## What's proved
 **Over a whole download** (proofs/world.stet). This joins the server's logic and packets to a separately written bootloader (demo/radio.stet). It holds for every image and any set of behaviors that has the unit's own, whether built in or from a file, however frames and replies are lost, delayed, repeated or reordered, and whenever the server times out:
 
-- What the unit really is never gets crossed out.
+- What the unit really is never gets crossed out, so a unit that matches its `at` line never falls back.
 - Its flash always holds the start of the image, byte for byte.
+- The download is called complete only if its flash holds the whole image.
+
+**After a fallback** on any set that has the unit's own behavior, whatever the `at` line listed, and over the same links:
+
+- What the unit really is remains, and never gets crossed out.
+- It's sent no more blocks unless its flash holds the start of the image, and from then on it always does.
 - The download is called complete only if its flash holds the whole image.
 
 **At each step,** whatever the unit replies:
 
 - Sending and timing out cross nothing out. A reply keeps exactly the states that could have given it. One that's repeated, or overtaken by a reply to a later frame, changes nothing.
 - No burst has a block that a remaining model would store at the wrong position, or one that the image lacks. None is sent once no model is left.
+- A fallback keeps exactly the states that could have given every reply that counted. If one of them may have misplaced a block, the server only polls. It stops for that reason just when the doubt remains with every block accounted for.
 - Apart from the polls that follow a timeout, each burst has the next block under every counter that a remaining model expects, unless one might misplace it.
 - After 16 such bursts with no block stored, the download stops. It's called unresolved if one of those counters isn't safe, and stalled otherwise. It's given up for silence after exactly 30 polls with no new reply.
-- An unresolved download names the block that's needed next. One remaining model expects it under the counter that's named, and another, which wraps the other way, would misplace it.
+- An unresolved download names the block that's needed next. One remaining model expects it under the counter that's named, and another, which wraps the other way, would misplace it. After a fallback, this rests on a check at run time that no model is over 16 blocks ahead.
 - If the image reaches the rollover and a quiet unit might wrap either way, the planner stops where the largest remaining buffer that wraps to zero just reaches block 256, and proposes the rollover probe there. That this finishes the unit is only tested.
 - No replies can keep the server sending forever.
 
@@ -88,8 +114,9 @@ The server sends 8 blocks at a time at most. It probes for buffers of 9 to 16 on
 **With a units file,** once it's read:
 
 - A download starts with just the behaviors of the kinds that its address allows, out of those that `--rollover` keeps.
-- The kinds that are gathered for the kind line are exactly those that the address allows and that have one of the verdict's behaviors.
+- The kinds that are gathered for the kind line are exactly those that the address allows and that have one of the verdict's behaviors. After a fallback, it allows them all.
 - Neither depends on what the file says of any other address.
+- The `doesn't match` line is made once at most, with the number that was read for the address's `at` line, and only when no behavior is left. A download falls back only after that, and on the behaviors of all the file's kinds that `--rollover` keeps.
 
 The proofs are about calls that return, so they don't rule out a panic, which would end that one download. They take the bootloader in demo/ for a real unit, and assume that every reply with the token came from it undamaged. Nothing here has met real hardware.
 
@@ -97,6 +124,7 @@ The proofs are about calls that return, so they don't rule out a panic, which wo
 - That the session sends every packet that it builds, passes on the replies that it gets, and waits as long as it should. This includes many units at once, and the largest image.
 - The handshake, the offer's checksum, the limits on each address, the options (including which behaviors `--rollover` keeps), and END's other codes.
 - Reading the units file, which behaviors a kind stands for, finding a unit's address, and the kind line's order and wording.
+- That a session does fall back when it should, and goes on with the result. That a unit which matches its line is served just as it would be with no fallback, and that one unit's fallback leaves other downloads alone.
 - That the probes identify units and speed downloads up, and that downloads do finish. All 256 built-in behaviors, and generated mixes of the 1,024 that a file can describe, are run against the separate bootloader, on a clean link and on one that loses, delays, repeats and reorders.
 - The report's wording, and the numbers in its lines. Generated verdicts and progress lines are read back and compared with the remaining models.
 
