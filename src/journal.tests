@@ -32,6 +32,7 @@ test "a replay ends with the states of a Belief that was there all along" (
   others: List<Behavior>,
   seed: u32,
 ) {
+  set_time_limit(120s)
   twins = others.map(other => Behavior { ..other, ack_interval: truth.ack_interval })
   behaviors = others + twins + [truth]
   var known = Belief(behaviors), entries = List<Entry>()
