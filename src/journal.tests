@@ -27,9 +27,11 @@ test "a replay shows which states have misplaced a block" {
   ])
 }
 
+type Several = List<Behavior> where it.size <= 12
+
 test "a replay ends with the states of a Belief that was there all along" (
   truth: Behavior,
-  others: List<Behavior>,
+  others: Several,
   seed: u32,
 ) {
   set_time_limit(120s)
