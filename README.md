@@ -82,6 +82,10 @@ Until the fallback, blocks are only checked against the line's kinds. That matte
 A download at a listed address keeps a record of its frames and replies, which takes about 4 MB for the largest image on a clean link. A fallback replays that on another thread, in under half a second for that image.
 
 ## What's proved
+Below, a *model* is a behavior together with the blocks that such a unit may have by now. A *frame* is a block or a poll, which only asks for a reply, and a *burst* is the frames that are sent together.
+
+**The promises about the unit and its flash hold only while the server's behaviors include the unit's own.** They don't cover a unit that's undescribed, one that `--rollover` is wrong about, or one whose `at` line is out of date and that hasn't fallen back. Until its replies give it away, such a unit can misplace a block, and even be called complete. That does happen to a quiet unit with a buffer over 8 that wraps to zero, unless `--units` describes it. The offer's checksum lets a unit refuse such an image.
+
 **Over a whole download** (proofs/world.stet). This joins the server's logic and packets to a separately written bootloader (demo/radio.stet). It holds for every image and any set of behaviors that has the unit's own, whether built in or from a file, however frames and replies are lost, delayed, repeated or reordered, and whenever the server times out:
 
 - What the unit really is never gets crossed out, so a unit that matches its `at` line never falls back.
@@ -91,14 +95,14 @@ A download at a listed address keeps a record of its frames and replies, which t
 **After a fallback** on any set that has the unit's own behavior, whatever the `at` line listed, and over the same links:
 
 - What the unit really is remains, and never gets crossed out.
-- It's sent no more blocks unless its flash holds the start of the image, and from then on it always does.
+- It may have misplaced a block already, but then it's sent no more. If it's sent another, its flash holds the start of the image from then on.
 - The download is called complete only if its flash holds the whole image.
 
 **At each step,** whatever the unit replies:
 
-- Sending and timing out cross nothing out. A reply keeps exactly the states that could have given it. One that's repeated, or overtaken by a reply to a later frame, changes nothing.
+- Sending and timing out cross nothing out. A reply keeps exactly the models that could have given it. A reply that's repeated, or overtaken by a reply to a later frame, changes nothing.
 - No burst has a block that a remaining model would store at the wrong position, or one that the image lacks. None is sent once no model is left.
-- A fallback keeps exactly the states that could have given every reply that counted. If one of them may have misplaced a block, the server only polls. It stops for that reason just when the doubt remains with every block accounted for.
+- A fallback keeps exactly the models that could have given every reply that counted. While one of them has misplaced a block, the server only polls. It stops with that doubt just when replies have accounted for every block, and such a model still remains.
 - Apart from the polls that follow a timeout, each burst has the next block under every counter that a remaining model expects, unless one might misplace it.
 - After 16 such bursts with no block stored, the download stops. It's called unresolved if one of those counters isn't safe, and stalled otherwise. It's given up for silence after exactly 30 polls with no new reply.
 - An unresolved download names the block that's needed next. One remaining model expects it under the counter that's named, and another, which wraps the other way, would misplace it. After a fallback, this rests on a check at run time that no model is over 16 blocks ahead.
@@ -109,23 +113,21 @@ A download at a listed address keeps a record of its frames and replies, which t
 
 - A session takes datagrams only from its unit's address. It builds packets only for planned frames, under their own serial numbers.
 - END has code 0, and the ending begins with "complete", just when the download was called complete.
-- The values that are gathered for a verdict are exactly those of the behaviors that it's given, and it says "must be" just when there's one. Putting those values into its line is only tested.
+- A verdict gathers exactly the values of the behaviors that it's given, and says "must be" just when there's one behavior. That it's given the remaining ones, and puts their values into its line, is only tested.
 
 **With a units file,** once it's read:
 
 - A download starts with just the behaviors of the kinds that its address allows, out of those that `--rollover` keeps.
 - The kinds that are gathered for the kind line are exactly those that the address allows and that have one of the verdict's behaviors. After a fallback, it allows them all.
 - Neither depends on what the file says of any other address.
-- The `doesn't match` line is made once at most, with the number that was read for the address's `at` line, and only when no behavior is left. A download falls back only after that, and on the behaviors of all the file's kinds that `--rollover` keeps.
+- The `doesn't match` line is made once at most, and only when no behavior is left. A download falls back only after that, and on the behaviors of all the file's kinds that `--rollover` keeps.
 
-The proofs are about calls that return, so they don't rule out a panic, which would end that one download. They take the bootloader in demo/ for a real unit, and assume that every reply with the token came from it undamaged. Nothing here has met real hardware.
+The proofs are about calls that return, so they don't rule out a panic, which would end that one download. They take the bootloader in demo/ for a real unit, and assume that no packet is damaged on the way, in either direction, and that every reply with the token came from the unit. Nothing here has met real hardware.
 
 ## What's only tested
 - That the session sends every packet that it builds, passes on the replies that it gets, and waits as long as it should. This includes many units at once, and the largest image.
 - The handshake, the offer's checksum, the limits on each address, the options (including which behaviors `--rollover` keeps), and END's other codes.
-- Reading the units file, which behaviors a kind stands for, finding a unit's address, and the kind line's order and wording.
+- Reading the units file, which behaviors a kind stands for, finding a unit's address and the number of its `at` line, and the kind line's order and wording.
 - That a session does fall back when it should, and goes on with the result. That a unit which matches its line is served just as it would be with no fallback, and that one unit's fallback leaves other downloads alone.
 - That the probes identify units and speed downloads up, and that downloads do finish. All 256 built-in behaviors, and generated mixes of the 1,024 that a file can describe, are run against the separate bootloader, on a clean link and on one that loses, delays, repeats and reorders.
 - The report's wording, and the numbers in its lines. Generated verdicts and progress lines are read back and compared with the remaining models.
-
-The promises about the unit's flash don't cover one outside the described behaviors. It's reported as soon as its replies fit no model, but until then it's taken for a described one, so it could misplace a block and still be called complete. That does happen to a quiet unit with a buffer over 8 that wraps to zero, unless `--units` describes it. The offer's checksum lets it refuse such an image.
