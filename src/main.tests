@@ -399,6 +399,24 @@ test "a unit with a larger buffer than any described isn't called complete if a 
   })
 }
 
+test "a quiet unit with a buffer over 8 is finished, or stopped unharmed" {
+  firmware = firmware_of(each(256, 586))
+  habits = Habits { buffer: each(9, 12, 16), ack_every: 6, is_quiet: true, wraps_to: each(0, 1) }
+  with_server(firmware, () => {
+    device = download("unit", habits)
+    expect firmware.starts_with(device.flash)
+    expect device.end_code == if device.has_image() { 0 } else { 4 }
+  })
+}
+
+test "a quiet unit with a buffer of 8 that wraps to one is finished" {
+  firmware = firmware_of(586)
+  with_server(firmware, () => {
+    device = download("unit", Habits { buffer: 8, ack_every: 4, is_quiet: true, wraps_to: 1 })
+    expect device.end_code == 0 and device.flash == firmware
+  })
+}
+
 const with_units: List<Text> = [
   "--listen", "127.0.0.1:8090", "--image", "image.bin", "--units", "units.txt",
 ]
