@@ -274,6 +274,38 @@ test "every unit gets past the rollover, but for the quiet ones that can't be to
   }
 }
 
+// Runs a download to a unit that the server may have no description of, and checks that it comes
+// to no harm.
+fn run_unharmed(truth: Behavior, block_count: Size, loses_frame: fn(Frame) -> Bool) -> Outcome {
+  var download = world_of(truth, block_count)
+  loop {
+    burst = match download.step() {
+      :send(next) => next
+      :stop(outcome) => {
+        expect download.firmware.bytes.starts_with(download.device.flash)
+        if outcome == :complete { expect download.device.flash == download.firmware.bytes }
+        return outcome
+      }
+    }
+
+    for offset, frame in burst.frames {
+      if loses_frame(frame) { continue }
+      expect not download.unit().misplaces(frame)
+      next_reply = download.replies.size
+      download.deliver_frame(u32(burst.first_serial + offset))
+      if download.replies.size > next_reply { download.deliver_reply(next_reply) }
+    }
+  }
+}
+
+test "on a clean link, no unit that isn't built in misplaces a block" {
+  set_time_limit(120s)
+  block_count = each(256, 586)
+  for truth in widest.filter(candidate => not candidate.is_built_in()) {
+    expect run_unharmed(truth, block_count, no_frame) is :complete | :unexplained
+  }
+}
+
 test "a quiet unit with the largest buffer is finished, even if that buffer never showed" {
   truth = Behavior { ..typical, buffer: 8, acks_discards: false, rollover: :one }
   var highest = 0, lost = 0
