@@ -15,12 +15,14 @@
 9. What the units file says of one address never affects a download at another.
 10. A unit that is one of the kinds on its `at` line is never said not to match it, whatever the link loses, and is served as if there were no fallback.
 11. One unit's fallback never affects another download, even at the same address.
+12. On a clean link, with neither `--units` nor `--rollover`, a unit with a buffer of 9 to 16 never misplaces a block. It's finished, or stopped with END code 4.
 
 ## Other rules
 - An offer lapses after 5 timeouts.
 - After a timeout the server sends only a poll. It gives up once it has sent 30 such polls in a row with no new reply to any frame. A repeated or overtaken reply isn't new.
 - While a quiet unit's rollover is in doubt, the download pauses where the largest remaining buffer that wraps to zero just reaches block 256, which is block 248 for the built-in behaviors. There it sends the rollover probe: block 256 under counter 1, three times over. So on a clean link, a quiet unit that wraps to one is finished whenever its buffer is at least that large.
-- Apart from the rollover probe, the server sends at most 8 new blocks at a time, and at most 4 while more than 128 behaviors remain. Buffers of 9 to 16 are still probed and identified.
+- Without `--units`, a download that needs the rollover probe also pauses at block 240. There it sends the buffer check: block 249, three times over. Only a buffer over 8 holds it, and such a unit gets END code 4 with 249 good blocks, whichever way it wraps.
+- Apart from the rollover probe and the buffer check, the server sends at most 8 new blocks at a time, and at most 4 while more than 128 behaviors remain. Buffers of 9 to 16 are still probed and identified.
 - In a verdict, numbers rise, and three or more in a row read `4 to 8`.
 - A download stops after 16 answered bursts in a row with no new block stored. It's called unresolved if a remaining model expects the next block under a counter that isn't safe, and stalled otherwise.
 - The count in "at block N" and "stopped after N" is of the blocks that the unit has surely stored. It may have more, if its last replies were lost.

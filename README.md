@@ -27,6 +27,8 @@ The server prints these lines, each after the unit's address:
 
 Add `--loss 20` to the unit for a bad link. Add `--quiet`, and the server stops after block 255 and names the rollover as unresolved. That unit ignores counter 0 in silence, which looks just like loss, and counter 1 would land in the wrong place on a unit that wraps to zero. The same goes for every quiet unit that wraps to one and has a buffer under 8. One with a buffer of 8 is finished by a probe that's only safe at block 248, unless the link loses all three copies of it.
 
+That probe could damage a quiet unit with a buffer over 8, which isn't built in. So the server first checks for one, by sending block 249 early, and stops it unharmed with END code 4. Describe it with `--units` to finish it. **If all three copies of block 249 are lost or overtaken, the larger buffer stays hidden,** and a unit that wraps to zero can misplace a block and still be called complete. There's no such check with `--units`.
+
 | Option | Meaning |
 |-|-|
 | `--listen HOST:PORT` | Where units say hello. Each download then gets a port of its own. Anyone who can reach these can fetch the image, or fill the server, so it's for a trusted network. |
@@ -84,7 +86,7 @@ A download at a listed address keeps a record of its frames and replies, which t
 ## What's proved
 Below, a *model* is a behavior together with the blocks that such a unit may have by now. A *frame* is a block or a poll, which only asks for a reply, and a *burst* is the frames that are sent together.
 
-**The promises about the unit and its flash hold only while the server's behaviors include the unit's own.** They don't cover a unit that's undescribed, one that `--rollover` is wrong about, or one whose `at` line is out of date and that hasn't fallen back. Until its replies give it away, such a unit can misplace a block, and even be called complete. That does happen to a quiet unit with a buffer over 8 that wraps to zero, unless `--units` describes it. The offer's checksum lets a unit refuse such an image.
+**The promises about the unit and its flash hold only while the server's behaviors include the unit's own.** They don't cover a unit that's undescribed, one that `--rollover` is wrong about, or one whose `at` line is out of date and that hasn't fallen back. Until its replies give it away, such a unit can misplace a block, and even be called complete. The offer's checksum lets a unit refuse such an image.
 
 **Over a whole download** (proofs/world.stet). This joins the server's logic and packets to a separately written bootloader (demo/radio.stet). It holds for every image and any set of behaviors that has the unit's own, whether built in or from a file, however frames and replies are lost, delayed, repeated or reordered, and whenever the server times out:
 
@@ -130,4 +132,5 @@ The proofs are about calls that return, so they don't rule out a panic, which wo
 - Reading the units file, which behaviors a kind stands for, finding a unit's address and the number of its `at` line, and the kind line's order and wording.
 - That a session does fall back when it should, and goes on with the result. That a unit which matches its line is served just as it would be with no fallback, and that one unit's fallback leaves other downloads alone.
 - That the probes identify units and speed downloads up, and that downloads do finish. All 256 built-in behaviors, and generated mixes of the 1,024 that a file can describe, are run against the separate bootloader, on a clean link and on one that loses, delays, repeats and reorders.
+- That the check for a buffer over 8 keeps such a unit from harm. All 768 behaviors that aren't built in are run on a clean link, and generated ones on a link that loses frames but spares one copy of block 249.
 - The report's wording, and the numbers in its lines. Generated verdicts and progress lines are read back and compared with the remaining models.

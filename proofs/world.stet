@@ -157,13 +157,14 @@ pub fn World.new(
   take firmware: Image,
   token: [u8; 16],
   may_fall_back: Bool = false,
+  checks_buffer: Bool = false,
 ) -> World {
   claim result.is_described == behaviors.has(truth) and not result.server.has_fallen_back
   claim result.device.habits == habits_of(truth) and result.firmware == firmware
 
   device = radio.take_offer(habits_of(truth), wire.offer_packet(token, firmware))
     else panic("that's an offer")
-  server = Transfer(behaviors, firmware.block_count(), may_fall_back)
+  server = Transfer(behaviors, firmware.block_count(), may_fall_back, checks_buffer)
   World {
     firmware,
     server,

@@ -34,7 +34,7 @@ pub fn world_of(
   may_fall_back: Bool = false,
 ) -> World {
   firmware = image.from_bytes(numbered_image(block_count)) else panic("that's a fair size")
-  World(candidates, truth, firmware, [7; 16], may_fall_back)
+  World(candidates, truth, firmware, [7; 16], may_fall_back, checks_buffer: candidates == built_in)
 }
 
 // The example in README.md.

@@ -391,8 +391,7 @@ test "--rollover keeps just the behaviors that wrap that way" {
   })
 }
 
-// With other habits, or if replies are lost, it can be. README.md says so.
-test "a unit with a larger buffer than any described isn't called complete if a probe fools it" {
+test "a unit with a larger buffer than any described is stopped before a probe can fool it" {
   with_server(firmware_of(260), () => {
     device = download("unit", Habits { ..typical, buffer: 12, is_quiet: true })
     expect device.end_code == 4 and not device.has_image()

@@ -4,8 +4,15 @@ import ./behavior { max_buffer, rollover_position }
 import ./belief { Belief }
 import ./model { Ack, Block, Frame, Unit }
 
-// The chance to send the rollover probe passes with its burst, so it's sent several times over.
-const rollover_probe_copies = 3
+// The chance to send the rollover probe or the buffer check passes with its burst, so each is sent
+// several times over.
+const probe_copies = 3
+
+// A unit with more buffer than any built-in behavior could take the rollover probe for block 257.
+// So it's first sent block 249 when it has 240, which only such a unit can hold. The download then
+// pauses at block 248 for the probe, and no model explains a reply that shows 249.
+const buffer_check_point = 240
+const buffer_check = Frame.block(Block { position: 249, counter: 249 })
 
 // Each block that's unaccounted for doubles the states that a Belief tracks for every behavior.
 const max_burst = 8
@@ -208,9 +215,15 @@ fn rollover_probe_point(known: Belief) -> Size {
   rollover_position - (buffers.max() else panic("some remaining behavior wraps to zero"))
 }
 
-pub type Planner { tried: Set<Probe>, bursts: Int = 0 }
+pub type Planner {
+  checks_buffer: Bool,  // whether the behaviors are just the built-in ones, and not the operator's
+  tried: Set<Probe>,
+  bursts: Int = 0,
+}
 
-pub fn Planner.new() -> Planner { Planner { tried: Set() } }
+pub fn Planner.new(checks_buffer: Bool = false) -> Planner {
+  Planner { checks_buffer, tried: Set() }
+}
 
 // Returns the most informative probe that hasn't been tried lately, or else the next blocks. It has
 // no block beyond the one at `last`.
@@ -239,7 +252,9 @@ pub fn Planner.propose(edit self, known: Belief, block_count: Size) -> List<Fram
   claim every buffer: Int {
     if may_need_rollover_probe(known, block_count) and is_largest_wrapping_to_zero(known, buffer) {
       if known.stored() < 256 - buffer {
-        every frame in result { frame.is_within(256 - buffer) }
+        every frame in result {
+          frame.is_within(256 - buffer) or (@checks_buffer and frame == buffer_check)
+        }
       } else if known.stored() == 256 - buffer {
         result.first() == :block(Block { position: 256, counter: 1 })
       }
@@ -253,8 +268,16 @@ pub fn Planner.propose(edit self, known: Belief, block_count: Size) -> List<Fram
 
   if not needs_rollover_probe(known, block_count) { return @best_burst(known, block_count) }
   point = rollover_probe_point(known)
-  if known.stored() < point { return @best_burst(known, point) }
-  copies = if known.stored() == point { rollover_probe_copies } else { 0 }
+  if known.stored() < point {
+    if not @checks_buffer or known.stored() > buffer_check_point {
+      return @best_burst(known, point)
+    }
+
+    if known.stored() < buffer_check_point { return @best_burst(known, buffer_check_point) }
+    return List.filled(probe_copies, buffer_check) + @best_burst(known, point)
+  }
+
+  copies = if known.stored() == point { probe_copies } else { 0 }
   probe = Frame.block(Block { position: rollover_position, counter: 1 })
   List.filled(copies, probe) + @best_burst(known, block_count)
 }

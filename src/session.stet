@@ -105,10 +105,11 @@ pub fn run(unit: net.Peer, endpoint: Endpoint, settings: Settings) {
 
   // It drives one Transfer as proofs/world.stet does.
   claim Transfer.new.calls.size <= 1
-  claim before Transfer.new(behaviors, block_count, may_fall_back) {
+  claim before Transfer.new(behaviors, block_count, may_fall_back, checks_buffer) {
     behaviors == settings.behaviors_at(endpoint.address)
       and block_count == settings.firmware.block_count()
       and may_fall_back == (settings.line_for(endpoint.address) is not none)
+      and checks_buffer == (settings.described is none)
   }
 
   // It names the address's own line, once, and only when all that the line allows is crossed out.
@@ -170,6 +171,7 @@ pub fn run(unit: net.Peer, endpoint: Endpoint, settings: Settings) {
     settings.behaviors_at(endpoint.address),
     settings.firmware.block_count(),
     may_fall_back: at_line is not none,
+    checks_buffer: settings.described is none,
   )
   var outcome = session.deliver(edit download, settings) else return
   mismatched_line = if outcome is :unexplained { at_line } else { none }

@@ -66,6 +66,7 @@ pub fn Transfer.new(
   behaviors: [Behavior],
   block_count: Size,
   may_fall_back: Bool = false,
+  checks_buffer: Bool = false,
 ) -> Transfer {
   claim result.block_count == block_count and not result.has_fallen_back
   claim if result.entries is some(entries) {
@@ -84,7 +85,7 @@ pub fn Transfer.new(
   }
 
   entries = if may_fall_back { List<Entry>() } else { none }
-  Transfer { known: Belief(behaviors), block_count, entries, plan: Planner() }
+  Transfer { known: Belief(behaviors), block_count, entries, plan: Planner(checks_buffer) }
 }
 
 // Returns the same download, going on with those of `behaviors` that explain every reply so far.

@@ -306,6 +306,32 @@ test "on a clean link, no unit that isn't built in misplaces a block" {
   }
 }
 
+test "loss hides a large buffer only by taking every copy of block 249" (
+  truth: Behavior,
+  seed: u32,
+) {
+  set_time_limit(120s)
+  var luck = random.new(seed), copies = 0
+  outcome = run_unharmed(
+    Behavior { ..truth, buffer: 9 + seed % 8, acks_discards: false },
+    260,
+    frame => {
+      if frame is not :block(Block { position: 249, .. }) { return luck.below(4) == 0 }
+      copies += 1
+      copies < 3
+    },
+  )
+
+  expect outcome == :unexplained
+}
+
+test "an open unit with a buffer over 8 needs no rollover probe, and is finished" (
+  habits: BuiltIn,
+) {
+  truth = Behavior { ..habits, buffer: habits.buffer + 8, acks_discards: true }
+  expect run_unharmed(truth, 270, no_frame) == :complete
+}
+
 test "a quiet unit with the largest buffer is finished, even if that buffer never showed" {
   truth = Behavior { ..typical, buffer: 8, acks_discards: false, rollover: :one }
   var highest = 0, lost = 0
