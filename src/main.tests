@@ -620,10 +620,48 @@ test "a unit that misplaced a block before its fallback is sent END with code 1,
   })
 }
 
-// NOTES.md asks the owner about this.
-test "a unit whose replies never cross its line out doesn't fall back" {
+const old_and_new = """
+  kind old buffer 4 ack 3 discards quietly wraps zero
+  kind new buffer 4 ack 3 discards quietly wraps one
+  at 127.0.0.1 old
+  """
+
+const old_unit = Habits { buffer: 4, ack_every: 3, is_quiet: true, wraps_to: 0 }
+const new_unit = Habits { ..old_unit, wraps_to: 1 }
+
+test "a swapped unit that's called complete with a wrong image has its line pointed out" {
+  with_fleet(old_and_new, firmware_of(257), () => {
+    since = checkpoint()
+    device = download("unit", new_unit)
+    expect device.end_code == 0 and not device.has_image()
+    expect news(since) == [
+      "started: 257 blocks",
+      "check line 3 of the units file: new also fits, and may have misplaced a block",
+      "complete: 257 blocks in 65 bursts, with 1 sent again",
+      "must be: buffer 4, acknowledges every 3, discards quietly, wraps to zero",
+      "kind: old",
+    ]
+  })
+}
+
+test "there's no line to check if no other kind may have misplaced a block, or after a fallback" {
+  (habits, block_count, end_code) = each(
+    (old_unit, 257, u8(0)),
+    (old_unit, 586, u8(0)),
+    (new_unit, 255, u8(0)),
+    (new_unit, 586, u8(1)),
+  )
+  with_fleet(old_and_new, firmware_of(block_count), () => {
+    report = report_of(habits, end_code)
+    expect not report.any(line => line.starts_with("check"))
+    expect report.any(line => line.contains("a block may be misplaced")) == (end_code == 1)
+  })
+}
+
+test "a unit whose replies never cross its line out doesn't fall back, but the line is pointed out" {
   with_fleet(listed_as("mk2"), firmware_of(586), () => {
     expect report_of(Habits { ..mk2, buffer: 6, wraps_to: 0 }, 2)[1..] == [
+      "check line 6 of the units file: mk5 also fits, and may have misplaced a block",
       "stopped after 255 of 586 blocks: the unit replies, but stores nothing more",
       "must be: buffer 4, acknowledges every 4, discards quietly, wraps to one",
       "kind: mk2",
