@@ -4,6 +4,8 @@ import server/scenarios {
   checkpoint, run_command, send_sigterm, start, udp_connect_to, wait, write_bytes,
 }
 import /demo/radio { Habits, Radio, hello }
+import /proofs/likeness { habits_of }
+import ./behavior { Behavior }
 import ./helpers { sample_units }
 
 with scenarios
@@ -666,6 +668,44 @@ test "a unit whose replies never cross its line out doesn't fall back, but the l
       "must be: buffer 4, acknowledges every 4, discards quietly, wraps to one",
       "kind: mk2",
     ]
+  })
+}
+
+fn kind_of(name: Str, habits: Habits) -> Text {
+  discards = if habits.is_quiet { "quietly" } else { "openly" }
+  wraps = if habits.wraps_to == 0 { "zero" } else { "one" }
+  "kind {name} buffer {habits.buffer} ack {habits.ack_every} discards {discards} wraps {wraps}\n"
+}
+
+test "a described unit that misplaces a block always has its line pointed out" (
+  truth: Behavior,
+  twin: Behavior,
+  seed: u32,
+) {
+  set_time_limit(120s)
+
+  // With the unit's own interval, the line may last until the rollover or beyond.
+  habits = Habits { ..habits_of(truth), is_quiet: each(true, false), wraps_to: each(0, 1) }
+  listed = Habits { ..habits_of(twin), ack_every: habits.ack_every, wraps_to: 1 - habits.wraps_to }
+  units = "at 127.0.0.1 listed\n" + kind_of("listed", listed) + kind_of("real", habits)
+  firmware = firmware_of(257 + seed % 4)
+  loss = each(0, 10)
+  with_fleet(units, firmware, () => {
+    since = checkpoint()
+    var out = random.new(seed), back = random.new(seed + u64(1))
+    device = download_over(
+      "unit",
+      habits,
+      bytes => if bytes[0] != 7 and out.below(100) < loss { [] } else { [bytes] },
+      reply => if back.below(100) < loss { [] } else { [reply] },
+    )
+
+    report = news(since)
+    expect firmware.starts_with(device.flash)
+      or report.has("doesn't match line 1 of the units file")
+      or report.has(
+        "check line 1 of the units file: real also fits, and may have misplaced a block"
+      )
   })
 }
 
