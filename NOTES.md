@@ -1,7 +1,7 @@
 # Notes
 
 ## Open questions
-- Should a unit on an `at` line be served more warily at the rollover? It has to be served as if the line were true, so a swapped unit that wraps the other way, and whose replies fit the line until block 256, can't be saved by the fallback. It may misplace a block first. Or it may never cross the line out, as with README.md's mk5 at an mk2's address, which stalls after block 255 and is called an mk2.
+None.
 
 ## Rules that must always hold
 1. A lost reply alone never eliminates a possible behavior. Nor does a lost block: what the unit really is never gets crossed out.
@@ -16,6 +16,7 @@
 10. A unit that is one of the kinds on its `at` line is never said not to match it, whatever the link loses, and is served as if there were no fallback.
 11. One unit's fallback never affects another download, even at the same address.
 12. On a clean link, with neither `--units` nor `--rollover`, a unit with a buffer of 9 to 16 never misplaces a block. It's finished, or stopped with END code 4.
+13. If a unit that the units file and `--rollover` describe misplaces a block, its report points to its `at` line.
 
 ## Other rules
 - An offer lapses after 5 timeouts.
@@ -28,6 +29,7 @@
 - The count in "at block N" and "stopped after N" is of the blocks that the unit has surely stored. It may have more, if its last replies were lost.
 - With `--rollover`, the report speaks only of the behaviors that wrap that way, so a unit that wraps the other way may be called none of the described units.
 - With `--units`, the file's kinds replace the built-in behaviors, an `at` line narrows them for its address, and `--rollover` narrows both. A kind line follows each verdict, and names kinds in the order that they were defined.
+- A listed unit is served as if its line were true, also at the rollover. If its download ends without a fallback, however it ends, a `check line` names the other kinds that fit every reply and may have misplaced a block. A block that only waits in the buffer counts, and so does one that no reply accounts for.
 - When a unit's replies cross out all that its `at` line allows, the server prints `doesn't match line N of the units file`, once, and the same download goes on as if the address had no such line. Every kind is judged by all the frames and replies so far, and `--rollover` still narrows them. A progress line follows if the download can go on, and the probes and the count of 16 bursts start afresh.
 - Blocks that were sent before a fallback were only checked against the `at` line's kinds. While a remaining model may have misplaced one, even if it only waits in the buffer, the server sends no more blocks and doesn't call the download complete (rules 4 and 5). It polls until every block is accounted for, and if the doubt remains, it stops with END code 1 and says so.
 - In a units file, names are case-sensitive, and an `at` line may repeat one. A byte order mark is skipped, and a comment needn't be UTF-8.
@@ -35,4 +37,4 @@
 - A download ignores datagrams from any address or port but the one that said HELLO, even if they have the token.
 - One address gets 200 offers at once, and then 20 a second, and has at most 300 offers and downloads open. Other hellos are ignored, so those units wait their turn. The server is for a trusted network: several addresses together, or forged hellos, can still fill it.
 - The image and the units file are read once, at the start. Nothing is remembered between downloads, so a new one begins at block 1 with every behavior that its address allows, even if the last one there fell back.
-- SIGTERM abandons downloads at once, with no END or report, and exits with 0. A bad option, image or units file exits with 2, and a socket that fails with 1.
+- SIGTERM abandons downloads at once, with no END or report, and exits with 0. A listed unit that has just had its END gets no report either, if the other kinds are still being judged. A bad option, image or units file exits with 2, and a socket that fails with 1.

@@ -79,9 +79,16 @@ The same download goes on from the blocks that the unit has, as if its address h
 Until the fallback, blocks are only checked against the line's kinds. That matters if the unit passes for one of them as far as the rollover, and wraps the other way:
 
 - If a kind that still fits may have misplaced a block, the download stops with END code 1 and `a block may be misplaced`. That's what happens to an mk2 that's listed as an mk5. Its verdict and kind line help you mend the line.
-- If its replies never cross the line out, there's no fallback. An mk5 that's listed as an mk2 stalls after block 255, and is called an mk2.
+- If its replies never cross the line out, there's no fallback. An mk5 that's listed as an mk2 stalls after block 255, and is called an mk2. Another unit may even be called complete with a wrong image.
 
-A download at a listed address keeps a record of its frames and replies, which takes about 4 MB for the largest image on a clean link. A fallback replays that on another thread, in under half a second for that image.
+So when a download at a listed address ends without a fallback, the server judges the file's other kinds by its replies, and names each that fits them all and may have misplaced a block. Here is that mk5:
+
+    check line 6 of the units file: mk5 also fits, and may have misplaced a block
+    stopped after 255 of 586 blocks: the unit replies, but stores nothing more
+
+The replies can't settle it, so a unit that's truly listed may get that line too. `--rollover` narrows the kinds. The unit gets its END first, and the code doesn't change.
+
+A download at a listed address keeps a record of its frames and replies, which takes about 4 MB for the largest image on a clean link. A fallback replays that on another thread, in under half a second for that image. The search for a line to check replays it too, which delays only the report.
 
 ## What's proved
 Below, a *model* is a behavior together with the blocks that such a unit may have by now. A *frame* is a block or a poll, which only asks for a reply, and a *burst* is the frames that are sent together.

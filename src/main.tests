@@ -671,6 +671,59 @@ test "a unit whose replies never cross its line out doesn't fall back, but the l
   })
 }
 
+test "each kind that may have misplaced a block is named in order, unless --rollover rules it out" {
+  units = """
+    kind wide buffer 4-6 ack 3 discards any wraps any
+    kind other buffer 4 ack 4 discards quietly wraps one
+    {old_and_new}
+    """
+  with_fleet(units, firmware_of(257), () => {
+    since = checkpoint()
+    _ = download("unit", new_unit)
+    expect news(since)[1]
+      == "check line 5 of the units file: wide or new also fits, and may have misplaced a block"
+
+    start(with_units + ["--rollover", "zero"])
+    later = checkpoint()
+    _ = download("later", new_unit)
+    expect news(later)[1].starts_with("complete: ")
+  })
+}
+
+test "a unit that's truly listed has its line pointed out if its replies leave that open" {
+  with_fleet(old_and_new, firmware_of(257), () => {
+    since = checkpoint()
+
+    // Block 256 is lost the first time, which looks as if it was discarded.
+    var is_lost = false
+    device = download_over("unit", old_unit, bytes => {
+      if is_lost or bytes[0] != 4 or bytes[21] != 0 { return [bytes] }
+      is_lost = true
+      []
+    })
+
+    expect device.end_code == 0 and device.has_image()
+    expect news(since)[1].starts_with("check line 3 of the units file: new also fits")
+  })
+}
+
+test "a block that no reply accounts for may have been misplaced too" {
+  with_fleet(listed_as("mk2"), firmware_of(586), () => {
+    since = checkpoint()
+    var is_silent = false
+    device = download_over("unit", mk2, unchanged, reply => {
+      if reply[22] == 1 { is_silent = true }
+      if is_silent { [] } else { [reply] }
+    })
+
+    expect device.end_code == 3
+      and news(since)[1..3] == [
+        "check line 6 of the units file: mk5 also fits, and may have misplaced a block",
+        "stopped after 252 of 586 blocks: the unit doesn't reply",
+      ]
+  })
+}
+
 fn kind_of(name: Str, habits: Habits) -> Text {
   discards = if habits.is_quiet { "quietly" } else { "openly" }
   wraps = if habits.wraps_to == 0 { "zero" } else { "one" }

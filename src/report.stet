@@ -80,6 +80,13 @@ pub fn progress(download: Transfer) -> Text? {
 // `line` is the number of the unit's `at` line.
 pub fn mismatch(line: Int) -> Text { "doesn't match line {line} of the units file" }
 
+fn names(kinds: [Kind]) -> Text { kinds.map(kind => kind.name).join(" or ") }
+
+// `kinds` are those that the `at` line leaves out, and that may have misplaced a block.
+pub fn check_line(line: Int, kinds: [Kind]) -> Text {
+  "check line {line} of the units file: {names(kinds)} also fits, and may have misplaced a block"
+}
+
 pub fn ending(download: Transfer, outcome: Outcome) -> Text {
   claim result.starts_with("complete") == (outcome is :complete)
 
@@ -112,5 +119,5 @@ pub fn verdict(behaviors: Set<Behavior>) -> Text {
 
 pub fn kind_line(kinds: [Kind]) -> Text {
   if kinds.is_empty() { return "kind: none of those listed" }
-  "kind: {kinds.map(kind => kind.name).join(" or ")}"
+  "kind: {names(kinds)}"
 }

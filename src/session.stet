@@ -5,7 +5,7 @@ import cores
 import net
 import tasks
 import ./behavior { Behavior }
-import ./fleet { Fleet }
+import ./fleet { Fleet, Kind }
 import ./image { Image }
 import ./report
 import ./transfer { Burst, Outcome, Transfer }
@@ -32,6 +32,15 @@ fn Settings.behaviors_at(self, address: Addr) -> List<Behavior> {
   }
 
   if @described is some(units) { units.narrow(@behaviors, address) } else { @behaviors }
+}
+
+// Returns the kinds that the address's `at` line leaves out, but that fit every reply in its
+// download and may have misplaced a block.
+fn Settings.suspect_kinds(self, units: Fleet, address: Addr, download: Transfer) -> List<Kind> {
+  unlisted = units.without_placements()
+  listed = Set.of(units.narrow(@behaviors, address))
+  others = unlisted.narrow(@behaviors, address).filter(candidate => not listed.has(candidate))
+  unlisted.remaining_kinds(download.suspects(others), address)
 }
 
 // Returns the number of the address's `at` line, if it has one.
@@ -186,6 +195,13 @@ pub fn run(unit: net.Peer, endpoint: Endpoint, settings: Settings) {
   }
 
   session.send(wire.end_packet(session.token, outcome))
+  if at_line is some(line) and mismatched_line is none and settings.described is some(units) {
+    // This is a replay too, so it comes after END.
+    kinds =
+      cores.compute(() => settings.suspect_kinds(units, endpoint.address, download)) else return
+    if not kinds.is_empty() { session.print(report.check_line(line, kinds)) }
+  }
+
   session.print(report.ending(download, outcome))
   remaining = download.known.behaviors()
   session.print(report.verdict(remaining))

@@ -88,6 +88,35 @@ pub fn Transfer.new(
   Transfer { known: Belief(behaviors), block_count, entries, plan: Planner(checks_buffer) }
 }
 
+// Returns all that the unit could be, if it has one of these behaviors.
+fn Transfer.belief_in(self, behaviors: [Behavior]) -> Belief {
+  require @entries is not none
+  claim if @entries is some(entries) {
+    every unit: Unit {
+      result.confirmed.has(unit) == journal.explains(unit, behaviors, entries)
+    }
+  }
+
+  claim result.answered == @known.answered and result.pending == @known.pending
+
+  entries = @entries else panic("it may fall back")
+  var known = copy @known
+  known.replace_confirmed(journal.replay(behaviors, entries))
+  known
+}
+
+// Returns those of `behaviors` that explain every reply so far, and may have misplaced a block.
+pub fn Transfer.suspects(self, behaviors: [Behavior]) -> Set<Behavior> {
+  require @entries is not none
+  claim every candidate: Behavior {
+    result.has(candidate) == any unit in @belief_in(behaviors).possible {
+      unit.is_spoiled and unit.behavior == candidate
+    }
+  }
+
+  Set.of(@belief_in(behaviors).possible.filter(unit => unit.is_spoiled).map(unit => unit.behavior))
+}
+
 // Returns the same download, going on with those of `behaviors` that explain every reply so far.
 pub fn Transfer.fall_back(self, behaviors: [Behavior]) -> Transfer {
   require @entries is not none
@@ -101,9 +130,7 @@ pub fn Transfer.fall_back(self, behaviors: [Behavior]) -> Transfer {
   claim result.block_count == @block_count and result.has_fallen_back
   claim result.attempts == 0 and result.polls == @polls
 
-  entries = @entries else panic("it may fall back")
-  var known = copy @known
-  known.replace_confirmed(journal.replay(behaviors, entries))
+  known = @belief_in(behaviors)
   proof belief.units_only_advance(known.confirmed, known.pending)
   Transfer {
     known,
