@@ -88,7 +88,7 @@ So when a download at a listed address ends without a fallback, the server judge
 
 The replies can't settle it, so a unit that's truly listed may get that line too. `--rollover` narrows the kinds. The unit gets its END first, and the code doesn't change.
 
-A download at a listed address keeps a record of its frames and replies, which takes about 4 MB for the largest image on a clean link. A fallback replays that on another thread, in under half a second for that image. The search for a line to check replays it too, which delays only the report.
+A download at a listed address keeps a record of its frames and replies, which takes about 4 MB for the largest image on a clean link. A fallback replays that on another thread, in under half a second for that image. The search for a line to check replays it too, which delays only the report. That usually ends soon after block 256, but can take as long as a fallback if the line allows both rollovers.
 
 ## What's proved
 Below, a *model* is a behavior together with the blocks that such a unit may have by now. A *frame* is a block or a poll, which only asks for a reply, and a *burst* is the frames that are sent together.

@@ -1,6 +1,6 @@
 // A model of one radio unit: what it does with each frame that it hears.
 
-import ./behavior { Behavior }
+import ./behavior { Behavior, Rollover }
 
 // A unit sees only the counter. The position says whose bytes the frame carries.
 pub data Block { position: Size, counter: u8 }
@@ -10,6 +10,10 @@ pub type Frame = block(Block) | poll
 // Whether this is a poll, or one of the blocks from 1 to `last`.
 pub spec fn Frame.is_within(self, last: Int) -> Bool {
   if self is :block(block) { 1 <= block.position <= last } else { true }
+}
+
+pub fn Frame.is_misnumbered(self, rollover: Rollover) -> Bool {
+  self is :block(block) and block.counter != rollover.counter_for(block.position)
 }
 
 pub data Ack {

@@ -4,7 +4,7 @@ import addr { Addr, Endpoint }
 import cores
 import net
 import tasks
-import ./behavior { Behavior }
+import ./behavior { Behavior, Rollover }
 import ./fleet { Fleet, Kind }
 import ./image { Image }
 import ./report
@@ -39,7 +39,12 @@ fn Settings.behaviors_at(self, address: Addr) -> List<Behavior> {
 fn Settings.suspect_kinds(self, units: Fleet, address: Addr, download: Transfer) -> List<Kind> {
   unlisted = units.without_placements()
   listed = Set.of(units.narrow(@behaviors, address))
-  others = unlisted.narrow(@behaviors, address).filter(candidate => not listed.has(candidate))
+
+  // A unit can't misplace blocks that are all numbered its way. Leaving those behaviors out saves
+  // most of the replay, since they're the ones that last to its end.
+  at_risk = Rollover.all.filter(rollover => download.has_misnumbered(rollover))
+  others = unlisted.narrow(@behaviors, address)
+    .filter(candidate => at_risk.has(candidate.rollover) and not listed.has(candidate))
   unlisted.remaining_kinds(download.suspects(others), address)
 }
 

@@ -1,6 +1,6 @@
 // The course of one download: what to send next, and when to stop. It does no input or output.
 
-import ./behavior { Behavior, max_buffer }
+import ./behavior { Behavior, Rollover, max_buffer }
 import ./belief { Belief }
 import ./journal { Entry }
 import ./model { Ack, Block, Frame, Unit }
@@ -103,6 +103,13 @@ fn Transfer.belief_in(self, behaviors: [Behavior]) -> Belief {
   var known = copy @known
   known.replace_confirmed(journal.replay(behaviors, entries))
   known
+}
+
+// Whether any block has been sent under a counter that isn't its own for this rollover.
+pub fn Transfer.has_misnumbered(self, rollover: Rollover) -> Bool {
+  entries = @entries else panic("it may fall back")
+  entries.any(entry => entry.frame.is_misnumbered(rollover))
+    or @known.pending.any(frame => frame.is_misnumbered(rollover))
 }
 
 // Returns those of `behaviors` that explain every reply so far, and may have misplaced a block.

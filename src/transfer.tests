@@ -623,3 +623,26 @@ test "a unit may fall back laps into a download, and is then probed afresh" {
 
   expect ended.outcome == :complete and ended.transfer.known.behaviors() == Set.of([truth])
 }
+
+test "no behavior is suspected if every block was numbered its way" (
+  truth: Behavior,
+  twin: Behavior,
+  seed: u32,
+) {
+  set_time_limit(120s)
+  listed = [Behavior { ..twin, ack_interval: truth.ack_interval }, truth][..each(1, 2)]
+  var download = world_of(truth, 250 + seed % 300, listed, may_fall_back: true)
+  var luck = random.new(seed)
+  while download.step() is :send(burst) {
+    for offset in 0..burst.frames.size {
+      if luck.below(10) > 0 { download.deliver_frame(u32(burst.first_serial + offset)) }
+    }
+
+    if download.replies.size > 0 { download.deliver_reply(download.replies.size - 1) }
+  }
+
+  twins = widest.filter(other => other.ack_interval == truth.ack_interval)
+  suspects = download.server.suspects(twins)
+  expect suspects.all(suspect => download.server.has_misnumbered(suspect.rollover))
+  if download.unit().is_spoiled { expect suspects.has(truth) }
+}
