@@ -338,6 +338,48 @@ test "a unit on a slow link isn't given up on while it acknowledges each block" 
   })
 }
 
+fn set_timeout(timeout: Duration) {
+  start(["--listen", "127.0.0.1:8090", "--image", "image.bin", "--timeout", "{timeout}"])
+}
+
+// Plays a unit that takes `frame_time` over each block or poll, and has to be done within `limit`.
+// It hears nothing after the block with the counter `last`, until END.
+fn download_slowly(
+  habits: Habits,
+  frame_time: Duration,
+  limit: Duration,
+  last: u8? = none,
+) -> Radio {
+  began = Clock.monotonic()
+  var is_deaf = false
+  download_over("unit-{checkpoint().at}", habits, bytes => {
+    expect Clock.monotonic() - began <= limit
+    if bytes[0] == 7 { return [bytes] }
+    if is_deaf { return [] }
+    is_deaf = bytes[0] == 4 and bytes[21] == last
+    wait(frame_time)
+    [bytes]
+  })
+}
+
+test "a unit that takes over a timeout for each frame keeps its pace" {
+  (buffer, ack_every, block_count, frame_time, limit) =
+    each((1, 1, 59, 60ms, 22s), (1, 1, 59, 100ms, 36s), (6, 3, 100, 100ms, 36s))
+  with_server(firmware_of(block_count), () => {
+    set_timeout(50ms)
+    device = download_slowly(Habits { ..typical, buffer, ack_every }, frame_time, limit)
+    expect device.end_code == 0 and device.has_image()
+  })
+}
+
+test "a slow unit that falls silent is sent END with code 3" {
+  with_server(firmware_of(100), () => {
+    set_timeout(50ms)
+    device = download_slowly(Habits { ..typical, buffer: 6, ack_every: 3 }, 100ms, 36s, last: 50)
+    expect device.end_code == 3 and device.blocks_stored == 50
+  })
+}
+
 test "a unit that stores nothing gets 16 bursts, and is then sent END with code 2" {
   with_server("firmware", () => {
     since = checkpoint()
