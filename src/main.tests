@@ -6,7 +6,7 @@ import server/scenarios {
 import /demo/radio { Habits, Radio, hello }
 import /proofs/likeness { habits_of }
 import ./behavior { Behavior }
-import ./helpers { sample_units }
+import ./helpers { BuiltIn, sample_units }
 
 with scenarios
 
@@ -369,6 +369,45 @@ test "a unit that takes over a timeout for each frame keeps its pace" {
     set_timeout(50ms)
     device = download_slowly(Habits { ..typical, buffer, ack_every }, frame_time, limit)
     expect device.end_code == 0 and device.has_image()
+  })
+}
+
+// With the most, a dozen frames just fit in 30 timeouts of 50 ms.
+type FrameMs = Int where 1 <= it <= 125
+
+test "no slow unit takes over twice as long as it would with an ample timeout" (
+  truth: BuiltIn,
+  frame_ms: FrameMs,
+) {
+  set_time_limit(120s)
+  frame_time = each(Duration.from_ms(frame_ms), 125ms)
+  with_server(firmware_of(60), () => {
+    set_timeout(1m)
+    began = Clock.monotonic()
+    _ = download_slowly(habits_of(truth), frame_time, 1m)
+    ample = Clock.monotonic() - began
+
+    set_timeout(50ms)
+    expect download_slowly(habits_of(truth), frame_time, ample * 2).has_image()
+  })
+}
+
+test "a prompt unit never waits over a timeout, whatever is lost" (truth: BuiltIn, seed: u32) {
+  set_time_limit(120s)
+  with_server(firmware_of(40), () => {
+    var out = random.new(seed), back = random.new(seed + u64(1)), heard_at = Clock.monotonic()
+    device = download_over(
+      "unit",
+      habits_of(truth),
+      bytes => {
+        expect Clock.monotonic() - heard_at < 1100ms
+        heard_at = Clock.monotonic()
+        if bytes[0] != 7 and out.below(4) == 0 { [] } else { [bytes] }
+      },
+      reply => if back.below(4) == 0 { [] } else { [reply] },
+    )
+
+    expect device.has_image()
   })
 }
 
