@@ -20,7 +20,8 @@ None.
 
 ## Other rules
 - An offer lapses after 5 timeouts.
-- After a timeout the server sends only a poll. It gives up once it has sent 30 such polls in a row with no new reply to any frame. A repeated or overtaken reply isn't new.
+- While a burst is unanswered the server sends only polls, at first a timeout apart. When a reply to a burst's own frame accounts for it, the wait becomes about four times what the unit took for each frame, in whole timeouts from 1 to 5, and any new reply restarts it. So loss never lengthens it, and one prompt burst resets it.
+- The server gives up once it has sent 30 such polls in a row with no new reply to any frame. A repeated or overtaken reply isn't new.
 - While a quiet unit's rollover is in doubt, the download pauses where the largest remaining buffer that wraps to zero just reaches block 256, which is block 248 for the built-in behaviors. There it sends the rollover probe: block 256 under counter 1, three times over. So on a clean link, a quiet unit that wraps to one is finished whenever its buffer is at least that large.
 - Without `--units`, a download that needs the rollover probe also pauses at block 240. There it sends the buffer check: block 249, three times over. Only a buffer over 8 holds it, and such a unit gets END code 4 with 249 good blocks, whichever way it wraps.
 - Apart from the rollover probe and the buffer check, the server sends at most 8 new blocks at a time, and at most 4 while more than 128 behaviors remain. Buffers of 9 to 16 are still probed and identified.

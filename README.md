@@ -33,7 +33,7 @@ That probe could damage a quiet unit with a buffer over 8, which isn't built in.
 |-|-|
 | `--listen HOST:PORT` | Where units say hello. Each download then gets a port of its own. Anyone who can reach these can fetch the image, or fill the server, so it's for a trusted network. |
 | `--image FILE` | The firmware, from 1 byte to 64 MiB. |
-| `--timeout TIME` | How long to wait for a reply. The default is `1s`. A unit may stay silent for a whole burst, so on a slow link, 30 timeouts must be enough to send a dozen blocks. |
+| `--timeout TIME` | How long to wait for a reply. The default is `1s`. A unit may stay silent for a whole burst, so on a slow link, 30 timeouts must be enough to send a dozen blocks. A unit whose replies come late is polled less often, up to 5 timeouts apart, so it takes that much longer to be given up on. |
 | `--rollover zero` or `one` | Finishes units like the one above, if you know their rollover. The server takes your word for it, so a wrong answer can misplace blocks. |
 | `--units FILE` | The kinds of unit that you have, in place of the built-in behaviors. It's read once, at the start. |
 

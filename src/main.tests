@@ -60,12 +60,13 @@ fn download_over(
   habits: Habits,
   link: fn([u8]) -> List<List<u8>>,
   link_back: fn([u8]) -> List<List<u8>> = unchanged,
+  patience: Duration = 2s,
 ) -> Radio {
   var device = radio.take_offer(habits, get_offer(unit)) else panic("that isn't an offer")
   var outbox = Deque<List<u8>>()
   outbox.push_back(device.accept())
   while device.end_code is none {
-    incoming = send(unit, outbox.pop_front() else [], limit: 2s)
+    incoming = send(unit, outbox.pop_front() else [], limit: patience)
     if incoming.is_empty() { break }
     for datagram in link(incoming) {
       if device.hear(datagram) is some(reply) {
@@ -259,7 +260,7 @@ test "the image survives replies that come late, twice or out of order" {
       if rng.below(3) == 0 { held.push(reply) }
       rng.shuffle(edit held)
       held.split_off(rng.below(held.size))
-    })
+    }, patience: 6s)
 
     expect device.end_code == 0 and device.flash == firmware
     rollover = if device.habits.wraps_to == 0 { "zero" } else { "one" }
@@ -408,6 +409,21 @@ test "a prompt unit never waits over a timeout, whatever is lost" (truth: BuiltI
     )
 
     expect device.has_image()
+  })
+}
+
+test "a unit that was late once is polled after one timeout again, once it's prompt" {
+  with_server(firmware_of(60), () => {
+    var heard = 0
+    began = Clock.monotonic()
+    device = download_over("unit", typical, bytes => {
+      heard += 1
+      if heard == 1 { wait(20s) }
+      if 60 < heard < 70 { [] } else { [bytes] }
+    })
+
+    // The unit gives up after 2 s of silence.
+    expect device.has_image() and Clock.monotonic() - began > 21s
   })
 }
 

@@ -7,6 +7,7 @@ import tasks
 import ./behavior { Behavior, Rollover }
 import ./fleet { Fleet, Kind }
 import ./image { Image }
+import ./poll_timer { PollTimer }
 import ./report
 import ./transfer { Burst, Outcome, Transfer }
 import ./wire
@@ -95,16 +96,32 @@ fn Session.collect_replies(self, edit download: Transfer, timeout: Duration) {
   })
 }
 
+// Returns once every block is accounted for, or it's time for another poll.
+fn Session.await_replies(self, edit download: Transfer, edit timer: PollTimer, timeout: Duration) {
+  var waited = 0
+  while waited < timer.interval {
+    answered = download.known.answered
+    @collect_replies(edit download, timeout)
+    if not download.is_waiting() { return timer.stop(download.known.answered) }
+    timer.count_timeout()
+
+    // A unit that's still working through its frames needs no more, so a reply restarts the wait.
+    waited = if download.known.answered > answered { 1 } else { waited + 1 }
+  }
+}
+
 // Returns none if the server is shutting down.
 fn Session.deliver(self, edit download: Transfer, settings: Settings) -> Outcome? {
-  var behaviors_left = download.known.behaviors().size
+  var behaviors_left = download.known.behaviors().size, timer = PollTimer()
   while not tasks.is_canceled() {
+    is_new_burst = not download.is_waiting()
     match download.next_step() {
       :send(burst) => @send_burst(burst, settings.firmware)
       :stop(outcome) => return outcome
     }
 
-    @collect_replies(edit download, settings.timeout)
+    if is_new_burst { timer.start(download.known) }
+    @await_replies(edit download, edit timer, settings.timeout)
     now_left = download.known.behaviors().size
     if now_left < behaviors_left and report.progress(download) is some(news) { @print(news) }
     behaviors_left = now_left
