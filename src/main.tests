@@ -435,6 +435,51 @@ test "a slow unit that falls silent is sent END with code 3" {
   })
 }
 
+data Flight { arrival: MonotonicTime, datagram: List<u8> }
+
+// Plays a unit on a link that loses nothing, but holds each datagram back, in either direction.
+fn download_with_delays(habits: Habits, delay: fn([u8]) -> Duration) -> Radio {
+  unit = "unit-{checkpoint().at}"
+  var device = radio.take_offer(habits, get_offer(unit)) else panic("that isn't an offer")
+  var flights: List<Flight> = [Flight { arrival: Clock.monotonic(), datagram: device.accept() }]
+  while device.end_code is none {
+    flights.sort_by(flight => flight.arrival)
+    var outgoing = List<u8>()
+    if flights.first() is some(first) and first.arrival <= Clock.monotonic() {
+      datagram = flights.remove(0).datagram
+      if datagram[0] is 3 | 6 {
+        outgoing = datagram
+      } else {
+        if device.hear(datagram) is some(reply) {
+          flights.push(Flight { arrival: Clock.monotonic() + delay(reply), datagram: reply })
+        }
+
+        continue
+      }
+    }
+
+    limit = flights.first().map(next => max(next.arrival - Clock.monotonic(), 1us)) else 6s
+    incoming = send(unit, outgoing, limit)
+    if incoming.is_empty() {
+      expect not flights.is_empty()
+    } else {
+      flights.push(Flight { arrival: Clock.monotonic() + delay(incoming), datagram: incoming })
+    }
+  }
+
+  device
+}
+
+// A scene takes 3 ms over each datagram, so a delay of 2 ms with a timeout of 50 ms is scaled up.
+test "a unit is finished though polls always overtake blocks" {
+  (buffer, is_quiet) = each((8, false), (4, true))
+  with_server(firmware_of(586), () => {
+    habits = Habits { buffer, ack_every: 4, is_quiet, wraps_to: 0 }
+    device = download_with_delays(habits, datagram => if datagram[0] == 4 { 40ms } else { 0s })
+    expect device.end_code == 0 and device.has_image()
+  })
+}
+
 test "a unit that stores nothing gets 16 bursts, and is then sent END with code 2" {
   with_server("firmware", () => {
     since = checkpoint()
