@@ -480,6 +480,35 @@ test "a unit is finished though polls always overtake blocks" {
   })
 }
 
+type Disorder = blocks_last | reversed | random
+
+test "delays of up to half a timeout stop no unit, unless it needs the rollover probe" (
+  truth: BuiltIn,
+  seed: u32,
+) {
+  set_time_limit(120s)
+  disorder = each(Disorder.all)
+  with_server(firmware_of(258), () => {
+    var luck = random.new(seed), last_sent = Clock.monotonic(), lead = 0
+    device = download_with_delays(habits_of(truth), datagram => match disorder {
+      :blocks_last => if datagram[0] == 4 { 500ms } else { 0s }
+      :random => Duration.from_ms(luck.below(501))
+      :reversed => {
+        // Each datagram overtakes those that were sent just before it.
+        lead = if Clock.monotonic() - last_sent < 500ms { (lead + 1) % 13 } else { 0 }
+        last_sent = Clock.monotonic()
+        500ms - 40ms * lead
+      }
+    })
+
+    if device.end_code == 1 {
+      expect not truth.acks_discards and truth.rollover == :one and device.blocks_stored == 255
+    } else {
+      expect device.end_code == 0 and device.has_image()
+    }
+  })
+}
+
 test "a unit that stores nothing gets 16 bursts, and is then sent END with code 2" {
   with_server("firmware", () => {
     since = checkpoint()
