@@ -29,6 +29,8 @@ Add `--loss 20` to the unit for a bad link. Add `--quiet`, and the server stops 
 
 That probe could damage a quiet unit with a buffer over 8, which isn't built in. So the server first checks for one, by sending block 249 early, and stops it unharmed with END code 4. Describe it with `--units` to finish it. **If all three copies of block 249 are lost or overtaken, the larger buffer stays hidden,** and a unit that wraps to zero can misplace a block and still be called complete. There's no such check with `--units`.
 
+A radio ignores a frame that's been overtaken. So when 16 bursts in a row store nothing, the server spaces their frames out, by up to a timeout. If a link loses nothing and delays nothing by over half a timeout, a described unit that's finished on a clean link is finished there too, though it may take over a timeout for each block. One that needs the rollover probe may still miss it. A download that can't finish takes some timeouts longer to say so.
+
 | Option | Meaning |
 |-|-|
 | `--listen HOST:PORT` | Where units say hello. Each download then gets a port of its own. Anyone who can reach these can fetch the image, or fill the server, so it's for a trusted network. |
@@ -113,7 +115,7 @@ Below, a *model* is a behavior together with the blocks that such a unit may hav
 - No burst has a block that a remaining model would store at the wrong position, or one that the image lacks. None is sent once no model is left.
 - A fallback keeps exactly the models that could have given every reply that counted. While one of them has misplaced a block, the server only polls. It stops with that doubt just when replies have accounted for every block, and such a model still remains.
 - Apart from the polls that follow a timeout, each burst has the next block under every counter that a remaining model expects, unless one might misplace it.
-- After 16 such bursts with no block stored, the download stops. It's called unresolved if one of those counters isn't safe, and stalled otherwise. It's given up for silence after exactly 30 polls with no new reply.
+- After 20 such bursts with no block stored, the download stops, and the last two were planned with their frames a timeout apart. It's called unresolved if one of those counters isn't safe, and stalled otherwise. It's given up for silence after exactly 30 polls with no new reply.
 - An unresolved download names the block that's needed next. One remaining model expects it under the counter that's named, and another, which wraps the other way, would misplace it. After a fallback, this rests on a check at run time that no model is over 16 blocks ahead.
 - If the image reaches the rollover and a quiet unit might wrap either way, the planner stops where the largest remaining buffer that wraps to zero just reaches block 256, and proposes the rollover probe there. That this finishes the unit is only tested.
 - No replies can keep the server sending forever.

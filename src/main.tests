@@ -509,7 +509,18 @@ test "delays of up to half a timeout stop no unit, unless it needs the rollover 
   })
 }
 
-test "a unit that stores nothing gets 16 bursts, and is then sent END with code 2" {
+test "a link that always reorders still shows what the unit is, and lets a rollover probe through" {
+  with_server(firmware_of(260), () => {
+    since = checkpoint()
+    habits = Habits { buffer: 8, ack_every: 4, is_quiet: true, wraps_to: 1 }
+    device = download_with_delays(habits, datagram => if datagram[0] == 4 { 500ms } else { 0s })
+    expect device.has_image()
+      and news(since).last()
+        == "is one of 2: buffer 8, acknowledges every 4, discards openly or quietly, wraps to one"
+  })
+}
+
+test "a unit that stores nothing gets 20 bursts, and is then sent END with code 2" {
   with_server("firmware", () => {
     since = checkpoint()
     var blocks_lost = 0
@@ -519,7 +530,7 @@ test "a unit that stores nothing gets 16 bursts, and is then sent END with code 
       []
     })
 
-    expect blocks_lost == 16 and device.end_code == 2
+    expect blocks_lost == 20 and device.end_code == 2
     expect news(since).has("stopped after 0 of 1 block: the unit replies, but stores nothing more")
   })
 }

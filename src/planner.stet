@@ -225,6 +225,8 @@ pub fn Planner.new(checks_buffer: Bool = false) -> Planner {
   Planner { checks_buffer, tried: Set() }
 }
 
+pub fn Planner.forget_probes(edit self) { @tried.clear() }
+
 // Returns the most informative probe that hasn't been tried lately, or else the next blocks. It has
 // no block beyond the one at `last`.
 fn Planner.best_burst(edit self, known: Belief, last: Size) -> List<Frame> {
@@ -264,7 +266,7 @@ pub fn Planner.propose(edit self, known: Belief, block_count: Size) -> List<Fram
   // A probe that taught nothing was either lost or quietly discarded. It's worth another try, but
   // less and less often.
   @bursts += 1
-  if @bursts.is_power_of_two() { @tried.clear() }
+  if @bursts.is_power_of_two() { @forget_probes() }
 
   if not needs_rollover_probe(known, block_count) { return @best_burst(known, block_count) }
   point = rollover_probe_point(known)

@@ -82,9 +82,11 @@ fn Session.offer(self, settings: Settings) -> Bool {
   })
 }
 
-fn Session.send_burst(self, burst: Burst, firmware: Image) {
+fn Session.send_burst(self, burst: Burst, settings: Settings) {
+  pause = settings.timeout * burst.spacing.sixteenths / 16
   for offset, frame in burst.frames {
-    @send(wire.frame_packet(@token, u32(burst.first_serial + offset), frame, firmware))
+    if offset > 0 and pause > 0s { _ = tasks.sleep(pause) }
+    @send(wire.frame_packet(@token, u32(burst.first_serial + offset), frame, settings.firmware))
   }
 }
 
@@ -116,7 +118,7 @@ fn Session.deliver(self, edit download: Transfer, settings: Settings) -> Outcome
   while not tasks.is_canceled() {
     is_new_burst = not download.is_waiting()
     match download.next_step() {
-      :send(burst) => @send_burst(burst, settings.firmware)
+      :send(burst) => @send_burst(burst, settings)
       :stop(outcome) => return outcome
     }
 

@@ -5,9 +5,11 @@ import ./belief { Belief }
 import ./journal { Entry }
 import ./model { Ack, Block, Frame, Unit }
 import ./planner { Planner }
+import ./spacer { Spacer, Spacing }
 
-// How many bursts in a row may be answered without another block being stored.
-const max_attempts = 16
+// How many bursts in a row may be answered without another block being stored. The last two have
+// full spacing: one may only show which way the unit wraps, and the other then stores the block.
+const max_attempts = 20
 
 // How many times a silent unit is polled again.
 const max_polls = 30
@@ -34,8 +36,8 @@ pub type Outcome =
   | no_reply
   | unexplained  // no described behavior gives these replies
 
-// Frames to send together, with consecutive serial numbers.
-pub data Burst { first_serial: Int, frames: List<Frame> }
+// Frames to send without waiting for replies, with consecutive serial numbers.
+pub data Burst { first_serial: Int, frames: List<Frame>, spacing: Spacing }
 
 pub type Step = send(Burst) | stop(Outcome)
 
@@ -49,6 +51,7 @@ pub type Transfer {
   pub readonly entries: List<Entry>?,
   pub readonly has_fallen_back: Bool = false,
   plan: Planner,
+  spacer: Spacer = Spacer(),
   attempts: Int = 0,  // bursts since `stored` last grew
   polls: Int = 0,     // polls since the latest burst or new reply
 }
@@ -174,7 +177,7 @@ spec fn Transfer.is_out_of_polls(self) -> Bool {
 }
 
 spec fn Transfer.is_out_of_tries(self) -> Bool {
-  @is_unfinished() and @known.is_clean() and not @is_waiting() and @tries() >= 16
+  @is_unfinished() and @known.is_clean() and not @is_waiting() and @tries() >= 20
 }
 
 pub fn Transfer.observe(edit self, serial: u32, ack: Ack) {
@@ -233,7 +236,7 @@ fn why_stuck(known: Belief, position: Size) -> Outcome {
   :stalled
 }
 
-fn Transfer.send(edit self, proposed: [Frame]) -> Step {
+fn Transfer.send(edit self, proposed: [Frame], spacing: Spacing = :together) -> Step {
   proved require every frame in proposed {
     frame.is_within(min(@stored + max_buffer, @block_count))
   }
@@ -243,7 +246,7 @@ fn Transfer.send(edit self, proposed: [Frame]) -> Step {
   first_serial = @known.next_serial()
   frames = @known.admit_safe(proposed)
   @blocks_sent += frames.count(frame => frame is :block(_))
-  :send(Burst { first_serial, frames })
+  :send(Burst { first_serial, frames, spacing })
 }
 
 // The most bursts that can still be sent, the most replies that this one can still wait for, and
@@ -321,6 +324,12 @@ pub fn Transfer.next_step(edit self) -> Step {
     }
   }
 
+  // Before it gives up on a unit that replies, it sends two bursts whose frames are a timeout
+  // apart.
+  claim if result is :send(burst) and not (old self).is_waiting() and @attempts >= 19 {
+    burst.spacing.sixteenths == 16
+  }
+
   proof belief.units_only_advance(@known.confirmed, @known.pending)
 
   // With no model left, any block at all would count as safe.
@@ -345,5 +354,9 @@ pub fn Transfer.next_step(edit self) -> Step {
   @attempts += 1
   @bursts += 1
   @polls = 0
-  @send(@plan.propose(@known, @block_count))
+  spacing = @spacer.next(@attempts)
+
+  // The probes that went without spacing may never have been heard.
+  if spacing is not :together { @plan.forget_probes() }
+  @send(@plan.propose(@known, @block_count), spacing)
 }
