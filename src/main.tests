@@ -286,6 +286,16 @@ test "the server reports its pace as it learns, and then what the unit must be" 
   })
 }
 
+test "the numbers in a long download's lines have no commas" {
+  set_time_limit(120s)
+  with_server(firmware_of(8192), () => {
+    since = checkpoint()
+    _ = download("unit", Habits { ..typical, buffer: 8, ack_every: 8 })
+    expect news(since).first() == "started: 8192 blocks"
+    expect news(since).has("complete: 8192 blocks in 1026 bursts, with 1 sent again")
+  })
+}
+
 test "with no safe step left, the server stops and names the difference" {
   firmware = firmware_of(260)
   with_server(firmware, () => {
