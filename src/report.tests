@@ -1,5 +1,6 @@
 import random
-import ./helpers { BuiltIn, typical, world_of }
+import ./helpers { BuiltIn, typical, widest, world_of }
+import ./model { Block, Unit }
 
 // Returns the values that one alternative stands for, which are several if it's like "4 to 8".
 fn read_range(part: Str) -> List<Text> {
@@ -107,3 +108,25 @@ test "numbers rise, and three or more in a row are a range" {
 
 expect ending(Transfer([typical], 9), :stalled)
   == "stopped after 0 of 9 blocks: the unit replies, but stores nothing more"
+
+fn has_plain_numbers(line: Str) -> Bool {
+  line.split(',').list()[1..].all(rest => rest.starts_with(" "))
+}
+
+test "no number in any line has a comma" (count: Size, outcome: Outcome) {
+  download = Transfer(widest, count)
+  hazard = Hazard {
+    block: Block { position: count, counter: 1 },
+    victim: Unit { behavior: typical },
+  }
+
+  lines = [
+    ending(download, if outcome is :unresolved(_) { :unresolved(hazard) } else { outcome }),
+    progress(download) else panic("every behavior is left"),
+    verdict(Set.of(widest)),
+    mismatch(count),
+    check_line(count, []),
+  ]
+
+  for line in lines { expect has_plain_numbers(line) }
+}
