@@ -30,7 +30,7 @@
 - While a quiet unit's rollover is in doubt, the download pauses where the largest remaining buffer that wraps to zero just reaches block 256, which is block 248 for the built-in behaviors. There it sends the rollover probe: block 256 under counter 1, three times over. So on a clean link, a quiet unit that wraps to one is finished whenever its buffer is at least that large.
 - Without `--units`, a download that needs the rollover probe also pauses at block 240. There it sends the buffer check: block 249, three times over. Only a buffer over 8 holds it, and such a unit gets END code 4 with 249 good blocks, whichever way it wraps.
 - Apart from the rollover probe and the buffer check, the server sends at most 8 new blocks at a time, and at most 4 while more than 128 behaviors remain. Buffers of 9 to 16 are still probed and identified.
-- In a verdict, numbers rise, and three or more in a row read `4 to 8`.
+- No number in a download's lines has a comma. In a verdict, numbers rise, and three or more in a row read `4 to 8`.
 - After 16 answered bursts in a row with no new block stored, the next have their frames a sixteenth of a timeout apart, then a quarter, and then a whole one. If the last block took a spaced burst, that begins after just one.
 - A download stops after 20 answered bursts in a row with no new block stored. It's called unresolved if a remaining model expects the next block under a counter that isn't safe, and stalled otherwise.
 - The count in "at block N" and "stopped after N" is of the blocks that the unit has surely stored. It may have more, if its last replies were lost.

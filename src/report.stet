@@ -69,11 +69,18 @@ fn explain(hazard: Hazard) -> Text {
     + "would store it as block {mistaken_for}"
 }
 
+// `Int.with_noun` would put commas in the number.
+fn counted(count: Int, noun: Str) -> Text {
+  if count == 1 { "1 {noun}" } else { "{count} {noun}s" }
+}
+
+pub fn started(block_count: Int) -> Text { "started: {counted(block_count, "block")}" }
+
 // Returns none once no behavior is left, or while a block may be misplaced.
 pub fn progress(download: Transfer) -> Text? {
   known = download.known
   if known.confirmed.is_empty() or known.spoiled_unit() is not none { return none }
-  "at block {known.stored()}: {known.behaviors().size.with_noun("behavior", "behaviors")} left, "
+  "at block {known.stored()}: {counted(known.behaviors().size, "behavior")} left, "
     + "sending {planner.window(known)} at a time"
 }
 
@@ -90,11 +97,11 @@ pub fn check_line(line: Int, kinds: [Kind]) -> Text {
 pub fn ending(download: Transfer, outcome: Outcome) -> Text {
   claim result.starts_with("complete") == (outcome is :complete)
 
-  blocks = download.block_count.with_noun("block", "blocks")
+  blocks = counted(download.block_count, "block")
   stopped = "stopped after {download.stored} of {blocks}"
   match outcome {
     :complete => {
-      bursts = download.bursts.with_noun("burst", "bursts")
+      bursts = counted(download.bursts, "burst")
       "complete: {blocks} in {bursts}, with {download.blocks_sent - download.block_count} sent again"
     }
     :unresolved(hazard) => "{stopped}: {explain(hazard)}"

@@ -121,6 +121,7 @@ test "no number in any line has a comma" (count: Size, outcome: Outcome) {
   }
 
   lines = [
+    started(count),
     ending(download, if outcome is :unresolved(_) { :unresolved(hazard) } else { outcome }),
     progress(download) else panic("every behavior is left"),
     verdict(Set.of(widest)),

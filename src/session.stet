@@ -197,7 +197,7 @@ pub fn run(unit: net.Peer, endpoint: Endpoint, settings: Settings) {
   socket = net.listen_udp(settings.host, 0) catch e { return Log.line("can't serve {name}: {e}") }
   session = Session { socket, unit, name, token: Random.bytes(wire.token_size) }
   if not session.offer(settings) { return }
-  session.print("started: {settings.firmware.block_count().with_noun("block", "blocks")}")
+  session.print(report.started(settings.firmware.block_count()))
 
   at_line = settings.line_for(endpoint.address)
   var download = Transfer(
