@@ -116,7 +116,8 @@ Below, a *model* is a behavior together with the blocks that such a unit may hav
 - A fallback keeps exactly the models that could have given every reply that counted. While one of them has misplaced a block, the server only polls. It stops with that doubt just when replies have accounted for every block, and such a model still remains.
 - Apart from the polls that follow a timeout, each burst has the next block under every counter that a remaining model expects, unless one might misplace it.
 - After 20 such bursts with no block stored, the download stops, and the last two were planned with their frames a timeout apart. It's called unresolved if one of those counters isn't safe, and stalled otherwise. It's given up for silence after exactly 30 polls with no new reply.
-- An unresolved download names the block that's needed next. One remaining model expects it under the counter that's named, and another, which wraps the other way, would misplace it. After a fallback, this rests on a check at run time that no model is over 16 blocks ahead.
+- An unresolved download names the block that's needed next. One remaining model expects it under the counter that's named, and another, which wraps the other way, would misplace it.
+- No model of a download that's unresolved or stalled is over 16 blocks ahead. After a fallback, that's checked at run time instead, and the point above rests on the check.
 - If the image reaches the rollover and a quiet unit might wrap either way, the planner stops where the largest remaining buffer that wraps to zero just reaches block 256, and proposes the rollover probe there. That this finishes the unit is only tested.
 - No replies can keep the server sending forever.
 

@@ -214,11 +214,10 @@ spec fn is_disputed(known: Belief, position: Size) -> Bool {
 }
 
 fn why_stuck(known: Belief, position: Size) -> Outcome {
-  proved require every unit in known.possible { position - 1 <= unit.stored }
+  proved require every unit in known.possible {
+    position - 1 <= unit.stored < position + max_buffer
+  }
 
-  // Transfer's claims give this until a fallback. After one, the models agree on the counter of
-  // the last block stored, and none has misplaced a block, so they're within a block or two.
-  require known.possible.all(unit => unit.stored < position + max_buffer)
   claim if is_disputed(known, position) { result is :unresolved(_) } else { result is :stalled }
   claim if result is :unresolved(hazard) { hazard.is_real(known, position) }
 
@@ -308,6 +307,11 @@ pub fn Transfer.next_step(edit self) -> Step {
     (result is :stop(:unresolved(_))) == is_disputed(@known, @stored + 1)
   }
 
+  // No model of a stuck download is over 16 blocks ahead. That's only checked after a fallback.
+  claim if result is :stop(:unresolved(_) | :stalled) {
+    every unit in @known.possible { unit.stored <= @stored + 16 }
+  }
+
   // The block that it names is the next one, and the rollover really is in doubt.
   claim if result is :stop(:unresolved(hazard)) { hazard.is_real(@known, @stored + 1) }
 
@@ -350,7 +354,16 @@ pub fn Transfer.next_step(edit self) -> Step {
 
   // Even if the block only waits in the buffer, filling the gap before it would store it.
   if spoiled is some(victim) { return :stop(:spoiled(victim)) }
-  if @attempts >= max_attempts { return :stop(why_stuck(@known, stored + 1)) }
+  if @attempts >= max_attempts {
+    // Transfer's claims rule this out until a fallback. After one, the models agree on the counter
+    // of the last block stored, and none has misplaced a block, so they're within a block or two.
+    if @has_fallen_back and @known.possible.any(unit => unit.stored > stored + max_buffer) {
+      panic("no model is over a buffer ahead")
+    }
+
+    return :stop(why_stuck(@known, stored + 1))
+  }
+
   @attempts += 1
   @bursts += 1
   @polls = 0
