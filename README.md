@@ -109,6 +109,8 @@ Below, a *model* is a behavior together with the blocks that such a unit may hav
 - It may have misplaced a block already, but then it's sent no more. If it's sent another, its flash holds the start of the image from then on.
 - The download is called complete only if its flash holds the whole image.
 
+**When a download at a listed address ends without a fallback,** over the same links: if the unit's own behavior is among those that are then judged, it's suspected unless every block went where it belongs. That the right behaviors are judged, and that their kinds reach the `check line`, is only tested.
+
 **At each step,** whatever the unit replies:
 
 - Sending and timing out cross nothing out. A reply keeps exactly the models that could have given it. A reply that's repeated, or overtaken by a reply to a later frame, changes nothing.
@@ -132,6 +134,7 @@ Below, a *model* is a behavior together with the blocks that such a unit may hav
 - A download starts with just the behaviors of the kinds that its address allows, out of those that `--rollover` keeps.
 - The kinds that are gathered for the kind line are exactly those that the address allows and that have one of the verdict's behaviors. After a fallback, it allows them all.
 - Neither depends on what the file says of any other address.
+- A `check line` has the number of the address's own `at` line, and never follows a fallback.
 - The `doesn't match` line is made once at most, and only when no behavior is left. A download falls back only after that, and on the behaviors of all the file's kinds that `--rollover` keeps.
 
 The proofs are about calls that return, so they don't rule out a panic, which would end that one download. They take the bootloader in demo/ for a real unit, and assume that no packet is damaged on the way, in either direction, and that every reply with the token came from the unit. Nothing here has met real hardware.

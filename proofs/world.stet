@@ -210,6 +210,25 @@ pub fn World.fall_back(edit self, behaviors: [Behavior]) {
   proof if @is_described { stays_possible(@history, @frames, @server.known) }
 }
 
+// The download has ended without a fallback, and the server judges these behaviors by it.
+pub fn World.suspects(self, behaviors: [Behavior]) -> Set<Behavior> {
+  require @server.entries is not none
+
+  // If the unit has one of them, it's suspected unless every block went where it belongs.
+  claim if behaviors.has(@unit().behavior) and not result.has(@unit().behavior) {
+    not @unit().is_spoiled and @device.agrees_with(@firmware.bytes)
+  }
+
+  proof keeps_its_behavior(@history, @frames, @device.serial)
+  proof if behaviors.has(@history[0].behavior) and @server.entries is some(entries) {
+    stays_explained(@history, entries, behaviors, entries.size)
+    prove entries[..entries.size] == entries
+    stays_possible(@history, @frames, @server.belief_in(behaviors))
+  }
+
+  @server.suspects(behaviors)
+}
+
 // The frame with this serial number reaches the unit.
 pub fn World.deliver_frame(edit self, serial: u32) {
   require 1 <= serial <= @frames.size

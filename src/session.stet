@@ -159,6 +159,11 @@ pub fn run(unit: net.Peer, endpoint: Endpoint, settings: Settings) {
       and behaviors == units.without_placements().narrow(settings.behaviors, endpoint.address)
   }
 
+  // It only asks for the address's own line to be checked, and not after a fallback.
+  claim before report.check_line(line, _) {
+    settings.line_for(endpoint.address) == line and report.mismatch never called
+  }
+
   // Each frame that it builds is one that was planned, under the serial number that it was given.
   claim before wire.frame_packet(_, serial, frame, firmware) {
     firmware == settings.firmware

@@ -92,7 +92,7 @@ pub fn Transfer.new(
 }
 
 // Returns all that the unit could be, if it has one of these behaviors.
-fn Transfer.belief_in(self, behaviors: [Behavior]) -> Belief {
+pub fn Transfer.belief_in(self, behaviors: [Behavior]) -> Belief {
   require @entries is not none
   claim if @entries is some(entries) {
     every unit: Unit {

@@ -642,7 +642,7 @@ test "no behavior is suspected if every block was numbered its way" (
   }
 
   twins = widest.filter(other => other.ack_interval == truth.ack_interval)
-  suspects = download.server.suspects(twins)
+  suspects = download.suspects(twins)
   expect suspects.all(suspect => download.server.has_misnumbered(suspect.rollover))
   if download.unit().is_spoiled { expect suspects.has(truth) }
 }
