@@ -90,7 +90,15 @@ So when a download at a listed address ends without a fallback, the server judge
 
 The replies can't settle it, so a unit that's truly listed may get that line too. `--rollover` narrows the kinds. The unit gets its END first, and the code doesn't change.
 
-A download at a listed address keeps a record of its frames and replies, which takes about 4 MB for the largest image on a clean link. A fallback replays that on another thread, in under half a second for that image. The search for a line to check replays it too, which delays only the report. That usually ends soon after block 256, but can take as long as a fallback if the line allows both rollovers.
+A download at a listed address keeps a record of its frames and replies, which takes about 4 MB for the largest image on a clean link. The fallback and the search for a line to check each replay that on another thread.
+
+## Pauses
+A unit has to be patient in two cases, and the demo unit gives up after 10 seconds of silence:
+
+- **A late fallback.** The unit hears nothing during the replay. For the largest image and a file of all 1,024 behaviors, that takes about half a second on a clean link, but 5 to 15 seconds were measured after 30% to 50% of blocks had been lost.
+- **A large crowd.** Downloads share one core. With 400 units at once, 20% loss and `--timeout 50ms`, one waited 24 seconds for a frame.
+
+The search for a line to check delays only the report. It usually ends soon after block 256, but if the line allows both rollovers, it can take as long as a fallback.
 
 ## What's proved
 Below, a *model* is a behavior together with the blocks that such a unit may have by now. A *frame* is a block or a poll, which only asks for a reply, and a *burst* is the frames that are sent together.
@@ -145,5 +153,6 @@ The proofs are about calls that return, so they don't rule out a panic, which wo
 - Reading the units file, which behaviors a kind stands for, finding a unit's address and the number of its `at` line, and the kind line's order and wording.
 - That a session does fall back when it should, and goes on with the result. That a unit which matches its line is served just as it would be with no fallback, and that one unit's fallback leaves other downloads alone.
 - That the probes identify units and speed downloads up, and that downloads do finish. All 256 built-in behaviors, and generated mixes of the 1,024 that a file can describe, are run against the separate bootloader, on a clean link and on one that loses, delays, repeats and reorders.
+- That a slow unit keeps at least half the pace that it has with an ample timeout, and that loss alone never makes a prompt one wait longer. That spacing the frames gets a unit through delays of up to half a timeout.
 - That the check for a buffer over 8 keeps such a unit from harm. All 768 behaviors that aren't built in are run on a clean link, and generated ones on a link that loses frames but spares one copy of block 249.
 - The report's wording, and the numbers in its lines. Generated verdicts and progress lines are read back and compared with the remaining models.
