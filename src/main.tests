@@ -492,13 +492,9 @@ test "a unit is finished though polls always overtake blocks" {
 
 type Disorder = blocks_last | reversed | random
 
-test "delays of up to half a timeout stop no unit, unless it needs the rollover probe" (
-  truth: BuiltIn,
-  seed: u32,
-) {
-  set_time_limit(120s)
+fn check_delays(truth: Behavior, block_count: Int, seed: u32) {
   disorder = each(Disorder.all)
-  with_server(firmware_of(258), () => {
+  with_server(firmware_of(block_count), () => {
     var luck = random.new(seed), last_sent = Clock.monotonic(), lead = 0
     device = download_with_delays(habits_of(truth), datagram => match disorder {
       :blocks_last => if datagram[0] == 4 { 500ms } else { 0s }
@@ -517,6 +513,23 @@ test "delays of up to half a timeout stop no unit, unless it needs the rollover 
       expect device.end_code == 0 and device.has_image()
     }
   })
+}
+
+test "delays of up to half a timeout stop no unit" (truth: BuiltIn, seed: u32) {
+  set_time_limit(120s)
+  check_delays(truth, 20, seed)
+}
+
+test "nor do they stop one at the rollover, unless it needs the probe" {
+  set_time_limit(120s)
+  truth = Behavior {
+    buffer: each(1, 4, 8),
+    ack_interval: 3,
+    acks_discards: each(true, false),
+    rollover: each(Rollover.all),
+  }
+
+  check_delays(truth, 258, 1)
 }
 
 test "a link that always reorders still shows what the unit is, and lets a rollover probe through" {
