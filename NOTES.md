@@ -1,7 +1,7 @@
 # Notes
 
 ## Open questions
-- Is rule 15 meant for more than units that are truly described? Reordering can hide a probe just as loss does, and only spacing the frames for every prompt unit would prevent that. So on a link that reorders now and then:
+- Should rule 15 cover every unit that's finished on a clean link? Reordering can hide a probe just as loss does, and only spacing the frames for every prompt unit would prevent that. So on a link that reorders now and then:
   - An open unit with a buffer over 8, and no units file, may pass for a quiet one. It's then stopped by the buffer check, or damaged if it misses that too.
   - A quiet unit that wraps to one may not show its buffer, and so come to need the rollover probe.
   - A unit whose `at` line is out of date may give itself away too late to be finished.
@@ -21,7 +21,7 @@
 12. On a clean link, with neither `--units` nor `--rollover`, a unit with a buffer of 9 to 16 never misplaces a block. It's finished, or stopped with END code 4.
 13. If a unit that the units file and `--rollover` describe misplaces a block, its report points to its `at` line.
 14. Every download ends.
-15. If nothing is lost, and no datagram is delayed over half a timeout, a described unit that's finished on a clean link is finished, unless it needs the rollover probe and misses it.
+15. If nothing is lost, and no datagram is delayed over half a timeout, a unit whose address allows its behavior, and that's finished on a clean link, is finished, unless it needs the rollover probe and misses it.
 
 ## Other rules
 - An offer lapses after 5 timeouts.

@@ -29,7 +29,7 @@ Add `--loss 20` to the unit for a bad link. Add `--quiet`, and the server stops 
 
 That probe could damage a quiet unit with a buffer over 8, which isn't built in. So the server first checks for one, by sending block 249 early, and stops it unharmed with END code 4. Describe it with `--units` to finish it. **If all three copies of block 249 are lost or overtaken, the larger buffer stays hidden,** and a unit that wraps to zero can misplace a block and still be called complete. There's no such check with `--units`.
 
-A radio ignores a frame that's been overtaken. So when 16 bursts in a row store nothing, the server spaces their frames out, by up to a timeout. If a link loses nothing and delays nothing by over half a timeout, a described unit that's finished on a clean link is finished there too, though it may take over a timeout for each block. One that needs the rollover probe may still miss it. A download that can't finish takes some timeouts longer to say so.
+A radio ignores a frame that's been overtaken. So when 16 bursts in a row store nothing, the server spaces their frames out, by up to a timeout. If a link loses nothing and delays nothing by over half a timeout, a unit that's finished on a clean link is finished there too, so long as its address allows its behavior. It may take over a timeout for each block. One that needs the rollover probe may still miss it. A download that can't finish takes some timeouts longer to say so.
 
 | Option | Meaning |
 |-|-|
@@ -128,7 +128,7 @@ Below, a *model* is a behavior together with the blocks that such a unit may hav
 - After 20 such bursts with no block stored, the download stops, and the last two were planned with their frames a timeout apart. It's called unresolved if one of those counters isn't safe, and stalled otherwise. It's given up for silence after exactly 30 polls with no new reply.
 - An unresolved download names the block that's needed next. One remaining model expects it under the counter that's named, and another, which wraps the other way, would misplace it.
 - No model of a download that's unresolved or stalled is over 16 blocks ahead. After a fallback, that's checked at run time instead, and the point above rests on the check.
-- If the image reaches the rollover and a quiet unit might wrap either way, the planner stops where the largest remaining buffer that wraps to zero just reaches block 256, and proposes the rollover probe there. That this finishes the unit is only tested.
+- If the image reaches the rollover and a quiet unit might wrap either way, the planner stops where the largest remaining buffer that wraps to zero just reaches block 256, and proposes the rollover probe there. Only the check for a larger buffer goes beyond that point. That this finishes the unit is only tested.
 - No replies can keep the server sending forever.
 
 **Around those steps:**

@@ -250,7 +250,8 @@ pub fn Planner.propose(edit self, known: Belief, block_count: Size) -> List<Fram
     frame.is_within(min(known.stored() + max_buffer, block_count))
   }
 
-  // It never lets the one chance to finish a quiet unit that wraps to one go by.
+  // It never lets the one chance to finish a quiet unit that wraps to one go by. Only the buffer
+  // check goes beyond the pause, and no built-in behavior holds that.
   claim every buffer: Int {
     if may_need_rollover_probe(known, block_count) and is_largest_wrapping_to_zero(known, buffer) {
       if known.stored() < 256 - buffer {

@@ -15,8 +15,8 @@ pub table Spacing | sixteenths: Int {
 const max_unspaced = 16
 
 pub type Spacer {
-  pub readonly latest: Spacing = :together,
-  pub readonly unspaced: Int = max_unspaced,  // how many tries at this block go without spacing
+  latest: Spacing = :together,
+  unspaced: Int = max_unspaced,  // how many tries at this block go without spacing
 }
   claim 1 <= @unspaced <= max_unspaced
 
@@ -24,7 +24,6 @@ pub fn Spacer.new() -> Spacer { Spacer {} }
 
 // Returns the spacing of the next burst, which is this many since a block was last stored.
 pub fn Spacer.next(edit self, attempt: Int) -> Spacing {
-  claim result == @latest
   claim if attempt == 1 { result is :together }
   claim if attempt >= 19 { result is :full }
 
