@@ -31,6 +31,12 @@ That probe could damage a quiet unit with a buffer over 8, which isn't built in.
 
 A radio ignores a frame that's been overtaken. So when 16 bursts in a row store nothing, the server spaces their frames out, by up to a timeout. If a link loses nothing and delays nothing by over half a timeout, a unit that's finished on a clean link is finished there too, so long as its address allows its behavior. It may take over a timeout for each block. One that needs the rollover probe may still miss it. A download that can't finish takes some timeouts longer to say so.
 
+Reordering can hide a probe just as loss does. So on a link that reorders now and then:
+
+- An open unit with a buffer over 8, and no units file, may pass for a quiet one. It's then stopped by the buffer check, or damaged if it misses that too.
+- A quiet unit that wraps to one may not show its buffer, and so come to need the rollover probe.
+- A unit whose `at` line is out of date may give itself away too late to be finished.
+
 | Option | Meaning |
 |-|-|
 | `--listen HOST:PORT` | Where units say hello. Each download then gets a port of its own. Anyone who can reach these can fetch the image, or fill the server, so it's for a trusted network. |
