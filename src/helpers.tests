@@ -1,3 +1,4 @@
+import random
 import /proofs/world { World }
 import ./behavior { Behavior }
 import ./image
@@ -14,12 +15,19 @@ pub fn numbered(position: Size, counter: u8) -> Frame { :block(Block { position,
 // A block from before the rollover.
 pub fn block(position: u8) -> Frame { numbered(position, position) }
 
-// No two blocks are alike, and the last is short.
-fn numbered_image(block_count: Int) -> List<u8> {
+const noise = random_bytes(1024)
+
+fn random_bytes(size: Int) -> List<u8> {
+  var rng = random.new(1)
+  List.filled_by(size, _ => u8(rng.below(256)))
+}
+
+// No two blocks are alike, the bytes within each vary, and the last is short.
+pub fn firmware_of(block_count: Int) -> List<u8> {
   var bytes = List<u8>()
   for position in 1..=block_count {
     bytes.put_be32(u32(position))
-    bytes.grow_by(508, u8.wrap(position))
+    bytes.extend(noise[position % 512..][..508])
   }
 
   bytes.truncate(bytes.size - 100)
@@ -33,7 +41,7 @@ pub fn world_of(
   candidates: [Behavior] = built_in,
   may_fall_back: Bool = false,
 ) -> World {
-  firmware = image.from_bytes(numbered_image(block_count)) else panic("that's a fair size")
+  firmware = image.from_bytes(firmware_of(block_count)) else panic("that's a fair size")
   World(candidates, truth, firmware, [7; 16], may_fall_back, checks_buffer: candidates == built_in)
 }
 

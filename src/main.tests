@@ -6,20 +6,34 @@ import server/scenarios {
 import /demo/radio { Habits, Radio, hello }
 import /proofs/likeness { habits_of }
 import ./behavior { Behavior }
-import ./helpers { BuiltIn, sample_units }
+import ./helpers { BuiltIn, firmware_of, sample_units }
 
 with scenarios
 
 const server_port: net.Port = 8090
 
+const units_option: List<Text> = ["--units", "units.txt"]
+
+fn arguments(options: [Text] = [], image: Str = "image.bin") -> List<Text> {
+  required: List<Text> = ["--listen", "127.0.0.1:{server_port}", "--image", image]
+  required + options
+}
+
 fn with_server(firmware: [u8], scenario: fn()) {
+  scenarios.run(main, settings: arguments(), files: [("image.bin", firmware)], scenario)
+}
+
+fn with_fleet(units: [u8], firmware: [u8], scenario: fn()) {
   scenarios.run(
     main,
-    settings: ["--listen", "127.0.0.1:8090", "--image", "image.bin"],
-    files: [("image.bin", firmware)],
+    settings: arguments(units_option),
+    files: [("image.bin", firmware), ("units.txt", units)],
     scenario,
   )
 }
+
+// These options replace any that the server had.
+fn restart_with(options: [Text]) { start(arguments(options)) }
 
 fn packet(kind: u8, token: [u8], rest: [u8]) -> List<u8> { concat([[kind], token, rest]) }
 
@@ -43,13 +57,7 @@ fn get_offer(unit: Str) -> List<u8> { open_download(unit).1 }
 
 fn get_token(unit: Str) -> List<u8> { copy get_offer(unit)[1..17] }
 
-const typical = Habits { buffer: 4, ack_every: 2, is_quiet: false, wraps_to: 0 }
-
-// No two blocks are alike, and the last is short.
-fn firmware_of(block_count: Int) -> List<u8> {
-  var rng = random.new(1)
-  List.filled_by(block_count * 512 - 100, _ => u8(rng.below(256)))
-}
+const acks_in_pairs = Habits { buffer: 4, ack_every: 2, is_quiet: false, wraps_to: 0 }
 
 fn unchanged(datagram: [u8]) -> List<List<u8>> { [datagram] }
 
@@ -79,6 +87,29 @@ fn download_over(
 }
 
 fn download(unit: Str, habits: Habits) -> Radio { download_over(unit, habits, unchanged) }
+
+fn do_nothing() {}
+
+// Plays a unit on a link that loses this percentage of the datagrams each way, but never END.
+// `on_datagram` is called for each that the server sends, even if it's lost.
+fn download_with_loss(
+  unit: Str,
+  habits: Habits,
+  loss: Int,
+  seed: u64 = 1,
+  on_datagram: fn() = do_nothing,
+) -> Radio {
+  var out = random.new(seed), back = random.new(seed + 1)
+  download_over(
+    unit,
+    habits,
+    bytes => {
+      on_datagram()
+      if bytes[0] != 7 and out.below(100) < loss { [] } else { [bytes] }
+    },
+    reply => if back.below(100) < loss { [] } else { [reply] },
+  )
+}
 
 // Returns the lines that the server has printed, without the unit's address.
 fn news(since: scenarios.Checkpoint) -> List<Text> {
@@ -150,7 +181,7 @@ test "one address has 300 downloads at most, and its next unit is served once on
 
     expect count_offers("early", 10) == 0
     _ = send("unit-299", packet(6, tokens[299], [0, 0, 0, 2, 1, 1]))
-    expect download("next", typical).has_image()
+    expect download("next", acks_in_pairs).has_image()
     expect count_offers("late", 10) == 1
   })
 }
@@ -191,7 +222,7 @@ test "a shutdown doesn't wait for a download" {
 
 test "a missing or empty image is refused" {
   scenarios.run(main, autostart: false, files: [("empty", "")], () => {
-    refusal = run_command("--listen 127.0.0.1:8090 --image {each("missing", "empty")}")
+    refusal = run_command(arguments(image: each("missing", "empty")).join(" "))
     expect refusal.exit_code == 2 and refusal.stdout == ""
   })
 }
@@ -223,7 +254,7 @@ test "a reply counts however late it is, but only if it's well formed and has th
 test "different units download at the same time" {
   firmware = firmware_of(260)
   fleet = [
-    typical,
+    acks_in_pairs,
     Habits { buffer: 1, ack_every: 5, is_quiet: false, wraps_to: 1 },
     Habits { buffer: 7, ack_every: 8, is_quiet: true, wraps_to: 0 },
   ]
@@ -239,7 +270,7 @@ test "the image survives frames that are lost, or repeated a whole lap of the co
   firmware = firmware_of(520)
   with_server(firmware, () => {
     var rng = random.new(7), past = List<List<u8>>()
-    device = download_over("unit", Habits { ..typical, wraps_to: each(0, 1) }, bytes => {
+    device = download_over("unit", Habits { ..acks_in_pairs, wraps_to: each(0, 1) }, bytes => {
       past.push(bytes)
       echo = past[rng.below(past.size)]
       if rng.below(10) == 0 { [echo] } else { [bytes, echo] }
@@ -254,13 +285,19 @@ test "the image survives replies that come late, twice or out of order" {
   with_server(firmware, () => {
     since = checkpoint()
     var rng = random.new(7), held = List<List<u8>>()
-    device = download_over("unit", Habits { ..typical, wraps_to: each(0, 1) }, unchanged, reply => {
-      held.push(reply)
-      if rng.below(3) == 0 { return [] }
-      if rng.below(3) == 0 { held.push(reply) }
-      rng.shuffle(edit held)
-      held.split_off(rng.below(held.size))
-    }, patience: 6s)
+    device = download_over(
+      "unit",
+      Habits { ..acks_in_pairs, wraps_to: each(0, 1) },
+      unchanged,
+      reply => {
+        held.push(reply)
+        if rng.below(3) == 0 { return [] }
+        if rng.below(3) == 0 { held.push(reply) }
+        rng.shuffle(edit held)
+        held.split_off(rng.below(held.size))
+      },
+      patience: 6s,
+    )
 
     expect device.end_code == 0 and device.flash == firmware
     rollover = if device.habits.wraps_to == 0 { "zero" } else { "one" }
@@ -272,7 +309,7 @@ test "the image survives replies that come late, twice or out of order" {
 test "the server reports its pace as it learns, and then what the unit must be" {
   with_server(firmware_of(260), () => {
     since = checkpoint()
-    _ = download("unit", Habits { ..typical, wraps_to: 1 })
+    _ = download("unit", Habits { ..acks_in_pairs, wraps_to: 1 })
     expect news(since) == [
       "started: 260 blocks",
       "at block 2: 56 behaviors left, sending 2 at a time",
@@ -290,7 +327,7 @@ test "the numbers in a long download's lines have no commas" {
   set_time_limit(120s)
   with_server(firmware_of(8192), () => {
     since = checkpoint()
-    _ = download("unit", Habits { ..typical, buffer: 8, ack_every: 8 })
+    _ = download("unit", Habits { buffer: 8, ack_every: 8, is_quiet: false, wraps_to: 0 })
     expect news(since).first() == "started: 8192 blocks"
     expect news(since).has("complete: 8192 blocks in 1026 bursts, with 1 sent again")
   })
@@ -300,7 +337,7 @@ test "with no safe step left, the server stops and names the difference" {
   firmware = firmware_of(260)
   with_server(firmware, () => {
     since = checkpoint()
-    device = download("unit", Habits { ..typical, buffer: 7, is_quiet: true, wraps_to: 1 })
+    device = download("unit", Habits { ..acks_in_pairs, buffer: 7, is_quiet: true, wraps_to: 1 })
     expect device.end_code == 1 and device.flash == firmware[..255 * 512]
     expect news(since).last_items(2) == [
       "stopped after 255 of 260 blocks: the counter rollover is unresolved. Block 256 wasn't stored "
@@ -339,8 +376,9 @@ test "a silent unit is polled 30 times, a timeout apart, and is then sent END wi
 // At 1200 baud a block takes about 4.5 s, so a burst of 8 outlasts 30 polls.
 test "a unit on a slow link isn't given up on while it acknowledges each block" {
   firmware = firmware_of(40)
+  habits = Habits { buffer: 8, ack_every: 1, is_quiet: false, wraps_to: 0 }
   with_server(firmware, () => {
-    device = download_over("unit", Habits { ..typical, buffer: 8, ack_every: 1 }, bytes => {
+    device = download_over("unit", habits, bytes => {
       if bytes[0] == 4 { wait(4500ms) }
       [bytes]
     })
@@ -349,9 +387,7 @@ test "a unit on a slow link isn't given up on while it acknowledges each block" 
   })
 }
 
-fn set_timeout(timeout: Duration) {
-  start(["--listen", "127.0.0.1:8090", "--image", "image.bin", "--timeout", "{timeout}"])
-}
+fn set_timeout(timeout: Duration) { restart_with(["--timeout", "{timeout}"]) }
 
 // Plays a unit that takes `frame_time` over each block or poll, and has to be done within `limit`.
 // It hears nothing after the block with the counter `last`, until END.
@@ -378,7 +414,8 @@ test "a unit that takes over a timeout for each frame keeps its pace" {
     each((1, 1, 59, 60ms, 22s), (1, 1, 59, 100ms, 36s), (6, 3, 100, 100ms, 36s))
   with_server(firmware_of(block_count), () => {
     set_timeout(50ms)
-    device = download_slowly(Habits { ..typical, buffer, ack_every }, frame_time, limit)
+    habits = Habits { buffer, ack_every, is_quiet: false, wraps_to: 0 }
+    device = download_slowly(habits, frame_time, limit)
     expect device.end_code == 0 and device.has_image()
   })
 }
@@ -406,17 +443,11 @@ test "no slow unit takes over twice as long as it would with an ample timeout" (
 test "a prompt unit never waits over a timeout, whatever is lost" (truth: BuiltIn, seed: u32) {
   set_time_limit(120s)
   with_server(firmware_of(40), () => {
-    var out = random.new(seed), back = random.new(seed + u64(1)), heard_at = Clock.monotonic()
-    device = download_over(
-      "unit",
-      habits_of(truth),
-      bytes => {
-        expect Clock.monotonic() - heard_at < 1100ms
-        heard_at = Clock.monotonic()
-        if bytes[0] != 7 and out.below(4) == 0 { [] } else { [bytes] }
-      },
-      reply => if back.below(4) == 0 { [] } else { [reply] },
-    )
+    var heard_at = Clock.monotonic()
+    device = download_with_loss("unit", habits_of(truth), loss: 25, seed, () => {
+      expect Clock.monotonic() - heard_at < 1100ms
+      heard_at = Clock.monotonic()
+    })
 
     expect device.has_image()
   })
@@ -426,7 +457,7 @@ test "a unit that was late once is polled after one timeout again, once it's pro
   with_server(firmware_of(60), () => {
     var heard = 0
     began = Clock.monotonic()
-    device = download_over("unit", typical, bytes => {
+    device = download_over("unit", acks_in_pairs, bytes => {
       heard += 1
       if heard == 1 { wait(20s) }
       if 60 < heard < 70 { [] } else { [bytes] }
@@ -440,7 +471,8 @@ test "a unit that was late once is polled after one timeout again, once it's pro
 test "a slow unit that falls silent is sent END with code 3" {
   with_server(firmware_of(100), () => {
     set_timeout(50ms)
-    device = download_slowly(Habits { ..typical, buffer: 6, ack_every: 3 }, 100ms, 36s, last: 50)
+    habits = Habits { buffer: 6, ack_every: 3, is_quiet: false, wraps_to: 0 }
+    device = download_slowly(habits, 100ms, 36s, last: 50)
     expect device.end_code == 3 and device.blocks_stored == 50
   })
 }
@@ -520,7 +552,7 @@ test "delays of up to half a timeout stop no unit" (truth: BuiltIn, seed: u32) {
   check_delays(truth, 20, seed)
 }
 
-test "nor do they stop one at the rollover, unless it needs the probe" {
+test "delays of up to half a timeout stop no unit at the rollover, unless it needs the probe" {
   set_time_limit(120s)
   truth = Behavior {
     buffer: each(1, 4, 8),
@@ -547,7 +579,7 @@ test "a unit that stores nothing gets 20 bursts, and is then sent END with code 
   with_server("firmware", () => {
     since = checkpoint()
     var blocks_lost = 0
-    device = download_over("unit", typical, bytes => {
+    device = download_over("unit", acks_in_pairs, bytes => {
       if bytes[0] != 4 { return [bytes] }
       blocks_lost += 1
       []
@@ -575,8 +607,8 @@ test "a unit that fits no description is sent nothing more" {
 test "an operator who knows the rollover can finish a unit that won't show it" {
   firmware = firmware_of(260)
   with_server(firmware, () => {
-    start(["--listen", "127.0.0.1:8090", "--image", "image.bin", "--rollover", "one"])
-    device = download("unit", Habits { ..typical, is_quiet: true, wraps_to: 1 })
+    restart_with(["--rollover", "one"])
+    device = download("unit", Habits { ..acks_in_pairs, is_quiet: true, wraps_to: 1 })
     expect device.end_code == 0 and device.flash == firmware
   })
 }
@@ -585,7 +617,7 @@ test "--rollover keeps just the behaviors that wrap that way" {
   (name, wraps_to) = each(("zero", u8(0)), ("one", u8(1)))
   firmware = firmware_of(260)
   with_server(firmware, () => {
-    start(["--listen", "127.0.0.1:8090", "--image", "image.bin", "--rollover", name])
+    restart_with(["--rollover", name])
     since = checkpoint()
     _ = send("silent", packet(3, get_token("silent"), []))
     wait(32s)
@@ -593,14 +625,14 @@ test "--rollover keeps just the behaviors that wrap that way" {
       == "is one of 128: buffer 1 to 8, acknowledges every 1 to 8, discards openly or quietly, "
         + "wraps to {name}"
 
-    device = download("unit", Habits { ..typical, wraps_to })
+    device = download("unit", Habits { ..acks_in_pairs, wraps_to })
     expect device.end_code == 0 and device.flash == firmware
   })
 }
 
 test "a unit with a larger buffer than any described is stopped before a probe can fool it" {
   with_server(firmware_of(260), () => {
-    device = download("unit", Habits { ..typical, buffer: 12, is_quiet: true })
+    device = download("unit", Habits { ..acks_in_pairs, buffer: 12, is_quiet: true })
     expect device.end_code == 4 and not device.has_image()
   })
 }
@@ -621,19 +653,6 @@ test "a quiet unit with a buffer of 8 that wraps to one is finished" {
     device = download("unit", Habits { buffer: 8, ack_every: 4, is_quiet: true, wraps_to: 1 })
     expect device.end_code == 0 and device.flash == firmware
   })
-}
-
-const with_units: List<Text> = [
-  "--listen", "127.0.0.1:8090", "--image", "image.bin", "--units", "units.txt",
-]
-
-fn with_fleet(units: [u8], firmware: [u8], scenario: fn()) {
-  scenarios.run(
-    main,
-    settings: with_units,
-    files: [("image.bin", firmware), ("units.txt", units)],
-    scenario,
-  )
 }
 
 // Downloads the whole image, and returns the report's last two lines.
@@ -682,7 +701,7 @@ test "kinds that can't be told apart safely are both named, unless --rollover se
       "kind: mk2 or mk5",
     ]
 
-    start(with_units + ["--rollover", "one"])
+    restart_with(units_option + ["--rollover", "one"])
     expect identify(mk2)[1] == "kind: mk2"
   })
 }
@@ -707,14 +726,7 @@ fn mismatches(report: [Text]) -> List<Text> {
 // Returns the report of a download that ends with this code. Only code 0 leaves the whole image.
 fn report_of(habits: Habits, end_code: u8, loss: Int = 0) -> List<Text> {
   since = checkpoint()
-  var out = random.new(1), back = random.new(2)
-  device = download_over(
-    "unit-{since.at}",
-    habits,
-    bytes => if bytes[0] != 7 and out.below(100) < loss { [] } else { [bytes] },
-    reply => if back.below(100) < loss { [] } else { [reply] },
-  )
-
+  device = download_with_loss("unit-{since.at}", habits, loss)
   expect device.end_code == end_code and device.has_image() == (end_code == 0)
   news(since)
 }
@@ -803,7 +815,7 @@ test "a unit of no kind is told so, and is only said not to match a line if it h
 
 test "--rollover narrows the kinds that a unit falls back on" {
   with_fleet(listed_as("mk2"), firmware_of(586), () => {
-    start(with_units + ["--rollover", "one"])
+    restart_with(units_option + ["--rollover", "one"])
     report = report_of(mk4, 0)
     expect mismatches(report) == [mismatch] and report.last() == "kind: mk4"
     expect report_of(mk1, 4)[1..] == [
@@ -888,7 +900,7 @@ test "each kind that may have misplaced a block is named in order, unless --roll
     expect news(since)[1]
       == "check line 5 of the units file: wide or new also fits, and may have misplaced a block"
 
-    start(with_units + ["--rollover", "zero"])
+    restart_with(units_option + ["--rollover", "zero"])
     later = checkpoint()
     _ = download("later", new_unit)
     expect news(later)[1].starts_with("complete: ")
@@ -950,14 +962,7 @@ test "a described unit that misplaces a block always has its line pointed out" (
   loss = each(0, 10)
   with_fleet(units, firmware, () => {
     since = checkpoint()
-    var out = random.new(seed), back = random.new(seed + u64(1))
-    device = download_over(
-      "unit",
-      habits,
-      bytes => if bytes[0] != 7 and out.below(100) < loss { [] } else { [bytes] },
-      reply => if back.below(100) < loss { [] } else { [reply] },
-    )
-
+    device = download_with_loss("unit", habits, loss, seed)
     report = news(since)
     expect firmware.starts_with(device.flash)
       or report.has("doesn't match line 1 of the units file")
@@ -978,7 +983,8 @@ test "a file may describe every behavior, in kinds that overlap" {
       "is one of 2: buffer 16, acknowledges every 5, discards openly or quietly, wraps to one",
       "kind: all",
     ]
-    expect identify(Habits { ..typical, buffer: 3, ack_every: 5 })[1] == "kind: all or old"
+    expect identify(Habits { buffer: 3, ack_every: 5, is_quiet: false, wraps_to: 0 })[1]
+      == "kind: all or old"
 
     since = checkpoint()
     _ = send("silent", packet(3, get_token("silent"), []))
@@ -995,27 +1001,21 @@ test "once it's described, a quiet unit with a buffer of 12 gets every block in 
   firmware = firmware_of(each(256, 300))
   loss = each(0, 10)
   with_fleet(every_unit, firmware, () => {
-    var out = random.new(1), back = random.new(2)
-    device = download_over(
-      "unit",
-      Habits { ..typical, buffer: 12, is_quiet: true },
-      bytes => if bytes[0] != 7 and out.below(100) < loss { [] } else { [bytes] },
-      reply => if back.below(100) < loss { [] } else { [reply] },
-    )
-
+    device =
+      download_with_loss("unit", Habits { ..acks_in_pairs, buffer: 12, is_quiet: true }, loss)
     expect device.end_code == 0 and device.flash == firmware
   })
 }
 
 // Returns what the server says as it refuses to start.
-fn refusal_of(units: [u8], arguments: [Text] = with_units) -> Text {
+fn refusal_of(units: [u8], options: [Text] = units_option) -> Text {
   var message = ""
   scenarios.run(
     main,
     autostart: false,
     files: [("image.bin", "firmware"), ("units.txt", units)],
     () => {
-      refusal = run_command(arguments.join(" "))
+      refusal = run_command(arguments(options).join(" "))
       expect refusal.exit_code == 2 and refusal.stdout == ""
       message = refusal.stderr
     },
@@ -1037,9 +1037,9 @@ test "a units file with a bad line is refused, and the line is named" {
 }
 
 expect refusal_of("# only a comment\n") == "bootserver: --units: there are no kinds\n"
-expect refusal_of("", with_units[..5] + ["missing.txt"]).contains("missing.txt")
+expect refusal_of("", ["--units", "missing.txt"]).contains("missing.txt")
 
-expect refusal_of(sample_units, with_units + ["--rollover", "zero"])
+expect refusal_of(sample_units, units_option + ["--rollover", "zero"])
   == "bootserver: --units: line 6: --rollover leaves 127.0.0.2 no behavior\n"
 
 // The sample, and then a comment of bytes that aren't UTF-8.
