@@ -1,120 +1,162 @@
 // These tests run the real main on a simulated network and clock.
+
 import random
-import server/scenarios {
-  checkpoint, run_command, send_sigterm, start, udp_connect_to, wait, write_bytes,
-}
+import server/scenarios { checkpoint, run_command, send_sigterm, udp_connect_to, wait }
 import /demo/radio { Habits, Radio, hello }
 import /proofs/likeness { habits_of }
 import ./behavior { Behavior }
 import ./helpers { BuiltIn, firmware_of, sample_units }
+import ./scenes/stage {
+  acks_in_pairs, arguments, download, download_over, download_with_loss, get_offer, get_token,
+  identify, listed_as, mk1, mk2, mk4, news, open_download, packet, report_of, restart_with, send,
+  server_port, unchanged, units_option, with_fleet, with_server,
+}
 
 with scenarios
 
-const server_port: net.Port = 8090
+// Says HELLO from this many ports at once, and returns how many get an offer. It takes 100 ms.
+fn count_offers(crowd: Str, size: Int) -> Int {
+  offers = tasks.map_index(size, i => {
+    udp_connect_to("{crowd}-{i}", server_port)
+    send("{crowd}-{i}", hello())
+  })
 
-const units_option: List<Text> = ["--units", "units.txt"]
-
-fn arguments(options: [Text] = [], image: Str = "image.bin") -> List<Text> {
-  required: List<Text> = ["--listen", "127.0.0.1:{server_port}", "--image", image]
-  required + options
+  offers.count(offer => not offer.is_empty())
 }
 
-fn with_server(firmware: [u8], scenario: fn()) {
-  scenarios.run(main, settings: arguments(), files: [("image.bin", firmware)], scenario)
-}
+fn set_timeout(timeout: Duration) { restart_with(["--timeout", "{timeout}"]) }
 
-fn with_fleet(units: [u8], firmware: [u8], scenario: fn()) {
-  scenarios.run(
-    main,
-    settings: arguments(units_option),
-    files: [("image.bin", firmware), ("units.txt", units)],
-    scenario,
-  )
-}
-
-// These options replace any that the server had.
-fn restart_with(options: [Text]) { start(arguments(options)) }
-
-fn packet(kind: u8, token: [u8], rest: [u8]) -> List<u8> { concat([[kind], token, rest]) }
-
-// Sends a datagram, unless it's empty, and returns the next one that arrives within the limit.
-fn send(unit: Str, bytes: [u8], limit: Duration = 100ms) -> List<u8> {
-  write_bytes(unit, bytes, limit).bytes()
-}
-
-// Says HELLO, points the unit at its download's own port, and returns that and the OFFER.
-fn open_download(unit: Str) -> (net.Port, List<u8>) {
-  udp_connect_to(unit, server_port)
-  reply = write_bytes(unit, hello(), 1s)
-  (_, digits) = reply.header("from").cut_last(':')
-  number = digits?.to_int() else panic("there was no offer")
-  port = net.Port.of(number) else panic("that isn't a port")
-  udp_connect_to(unit, port)
-  (port, reply.bytes())
-}
-
-fn get_offer(unit: Str) -> List<u8> { open_download(unit).1 }
-
-fn get_token(unit: Str) -> List<u8> { copy get_offer(unit)[1..17] }
-
-const acks_in_pairs = Habits { buffer: 4, ack_every: 2, is_quiet: false, wraps_to: 0 }
-
-fn unchanged(datagram: [u8]) -> List<List<u8>> { [datagram] }
-
-// Plays a unit until the server ends the download. `link` turns each datagram from the server into
-// those that the unit hears, and `link_back` does the same for the unit's replies.
-fn download_over(
-  unit: Str,
+// Plays a unit that takes `frame_time` over each block or poll, and has to be done within `limit`.
+// It hears nothing after the block with the counter `last`, until END.
+fn download_slowly(
   habits: Habits,
-  link: fn([u8]) -> List<List<u8>>,
-  link_back: fn([u8]) -> List<List<u8>> = unchanged,
-  patience: Duration = 2s,
+  frame_time: Duration,
+  limit: Duration,
+  last: u8? = none,
 ) -> Radio {
+  began = Clock.monotonic()
+  var is_deaf = false
+  download_over("unit-{checkpoint().at}", habits, bytes => {
+    expect Clock.monotonic() - began <= limit
+    if bytes[0] == 7 { return [bytes] }
+    if is_deaf { return [] }
+    is_deaf = bytes[0] == 4 and bytes[21] == last
+    wait(frame_time)
+    [bytes]
+  })
+}
+
+// With the most, a dozen frames just fit in 30 timeouts of 50 ms.
+type FrameMs = Int where 1 <= it <= 125
+
+data Flight { arrival: MonotonicTime, datagram: List<u8> }
+
+// Plays a unit on a link that loses nothing, but holds each datagram back, in either direction.
+fn download_with_delays(habits: Habits, delay: fn([u8]) -> Duration) -> Radio {
+  unit = "unit-{checkpoint().at}"
   var device = radio.take_offer(habits, get_offer(unit)) else panic("that isn't an offer")
-  var outbox = Deque<List<u8>>()
-  outbox.push_back(device.accept())
+  var flights: List<Flight> = [Flight { arrival: Clock.monotonic(), datagram: device.accept() }]
   while device.end_code is none {
-    incoming = send(unit, outbox.pop_front() else [], limit: patience)
-    if incoming.is_empty() { break }
-    for datagram in link(incoming) {
-      if device.hear(datagram) is some(reply) {
-        for sent in link_back(reply) { outbox.push_back(sent) }
+    flights.sort_by(flight => flight.arrival)
+    var outgoing = List<u8>()
+    if flights.first() is some(first) and first.arrival <= Clock.monotonic() {
+      datagram = flights.remove(0).datagram
+      if datagram[0] is 3 | 6 {
+        outgoing = datagram
+      } else {
+        if device.hear(datagram) is some(reply) {
+          flights.push(Flight { arrival: Clock.monotonic() + delay(reply), datagram: reply })
+        }
+
+        continue
       }
+    }
+
+    limit = flights.first().map(next => max(next.arrival - Clock.monotonic(), 1us)) else 6s
+    incoming = send(unit, outgoing, limit)
+    if incoming.is_empty() {
+      expect not flights.is_empty()
+    } else {
+      flights.push(Flight { arrival: Clock.monotonic() + delay(incoming), datagram: incoming })
     }
   }
 
   device
 }
 
-fn download(unit: Str, habits: Habits) -> Radio { download_over(unit, habits, unchanged) }
+type Disorder = blocks_last | reversed | random
 
-fn do_nothing() {}
+fn check_delays(truth: Behavior, block_count: Int, seed: u32) {
+  disorder = each(Disorder.all)
+  with_server(firmware_of(block_count), () => {
+    var luck = random.new(seed), last_sent = Clock.monotonic(), lead = 0
+    device = download_with_delays(habits_of(truth), datagram => match disorder {
+      :blocks_last => if datagram[0] == 4 { 500ms } else { 0s }
+      :random => Duration.from_ms(luck.below(501))
+      :reversed => {
+        // Each datagram overtakes those that were sent just before it.
+        lead = if Clock.monotonic() - last_sent < 500ms { (lead + 1) % 13 } else { 0 }
+        last_sent = Clock.monotonic()
+        500ms - 40ms * lead
+      }
+    })
 
-// Plays a unit on a link that loses this percentage of the datagrams each way, but never END.
-// `on_datagram` is called for each that the server sends, even if it's lost.
-fn download_with_loss(
-  unit: Str,
-  habits: Habits,
-  loss: Int,
-  seed: u64 = 1,
-  on_datagram: fn() = do_nothing,
-) -> Radio {
-  var out = random.new(seed), back = random.new(seed + 1)
-  download_over(
-    unit,
-    habits,
-    bytes => {
-      on_datagram()
-      if bytes[0] != 7 and out.below(100) < loss { [] } else { [bytes] }
-    },
-    reply => if back.below(100) < loss { [] } else { [reply] },
-  )
+    if device.end_code == 1 {
+      expect not truth.acks_discards and truth.rollover == :one and device.blocks_stored == 255
+    } else {
+      expect device.end_code == 0 and device.has_image()
+    }
+  })
 }
 
-// Returns the lines that the server has printed, without the unit's address.
-fn news(since: scenarios.Checkpoint) -> List<Text> {
-  output = since.output()
-  output.lines().map(line => "{line.cut(' ').1 else ""}")
+const mismatch = "doesn't match line 6 of the units file"
+
+fn mismatches(report: [Text]) -> List<Text> {
+  report.filter(line => line.starts_with("doesn't match"))
+}
+
+const old_and_new = """
+  kind old buffer 4 ack 3 discards quietly wraps zero
+  kind new buffer 4 ack 3 discards quietly wraps one
+  at 127.0.0.1 old
+  """
+
+const old_unit = Habits { buffer: 4, ack_every: 3, is_quiet: true, wraps_to: 0 }
+const new_unit = Habits { ..old_unit, wraps_to: 1 }
+
+fn kind_of(name: Str, habits: Habits) -> Text {
+  discards = if habits.is_quiet { "quietly" } else { "openly" }
+  wraps = if habits.wraps_to == 0 { "zero" } else { "one" }
+  "kind {name} buffer {habits.buffer} ack {habits.ack_every} discards {discards} wraps {wraps}\n"
+}
+
+const every_unit = """
+  kind all buffer 1-16 ack 1-16 discards any wraps any
+  kind old buffer 1-8 ack 1-8 discards any wraps any
+  """
+
+// Returns what the server says as it refuses to start.
+fn refusal_of(units: [u8], options: [Text] = units_option) -> Text {
+  var message = ""
+  scenarios.run(
+    main,
+    autostart: false,
+    files: [("image.bin", "firmware"), ("units.txt", units)],
+    () => {
+      refusal = run_command(arguments(options).join(" "))
+      expect refusal.exit_code == 2 and refusal.stdout == ""
+      message = refusal.stderr
+    },
+  )
+
+  message
+}
+
+// The sample, and then a comment of bytes that aren't UTF-8.
+fn units_of_size(size: Int) -> List<u8> {
+  var bytes = concat([sample_units, " #"])
+  bytes.grow_to(size, 0xff)
+  bytes
 }
 
 test "an offer has the image's size and checksum, and is no larger than the hello" {
@@ -148,16 +190,6 @@ test "a datagram that isn't a hello gets no reply" {
     expect send("unit", hello() + [0]).is_empty()
     expect send("unit", get_offer("other")).is_empty()
   })
-}
-
-// Says HELLO from this many ports at once, and returns how many get an offer. It takes 100 ms.
-fn count_offers(crowd: Str, size: Int) -> Int {
-  offers = tasks.map_index(size, i => {
-    udp_connect_to("{crowd}-{i}", server_port)
-    send("{crowd}-{i}", hello())
-  })
-
-  offers.count(offer => not offer.is_empty())
 }
 
 test "one address gets 200 offers at once, and then 20 a second" {
@@ -387,28 +419,6 @@ test "a unit on a slow link isn't given up on while it acknowledges each block" 
   })
 }
 
-fn set_timeout(timeout: Duration) { restart_with(["--timeout", "{timeout}"]) }
-
-// Plays a unit that takes `frame_time` over each block or poll, and has to be done within `limit`.
-// It hears nothing after the block with the counter `last`, until END.
-fn download_slowly(
-  habits: Habits,
-  frame_time: Duration,
-  limit: Duration,
-  last: u8? = none,
-) -> Radio {
-  began = Clock.monotonic()
-  var is_deaf = false
-  download_over("unit-{checkpoint().at}", habits, bytes => {
-    expect Clock.monotonic() - began <= limit
-    if bytes[0] == 7 { return [bytes] }
-    if is_deaf { return [] }
-    is_deaf = bytes[0] == 4 and bytes[21] == last
-    wait(frame_time)
-    [bytes]
-  })
-}
-
 test "a unit that takes over a timeout for each frame keeps its pace" {
   (buffer, ack_every, block_count, frame_time, limit) =
     each((1, 1, 59, 60ms, 22s), (1, 1, 59, 100ms, 36s), (6, 3, 100, 100ms, 36s))
@@ -419,9 +429,6 @@ test "a unit that takes over a timeout for each frame keeps its pace" {
     expect device.end_code == 0 and device.has_image()
   })
 }
-
-// With the most, a dozen frames just fit in 30 timeouts of 50 ms.
-type FrameMs = Int where 1 <= it <= 125
 
 test "no slow unit takes over twice as long as it would with an ample timeout" (
   truth: BuiltIn,
@@ -477,41 +484,6 @@ test "a slow unit that falls silent is sent END with code 3" {
   })
 }
 
-data Flight { arrival: MonotonicTime, datagram: List<u8> }
-
-// Plays a unit on a link that loses nothing, but holds each datagram back, in either direction.
-fn download_with_delays(habits: Habits, delay: fn([u8]) -> Duration) -> Radio {
-  unit = "unit-{checkpoint().at}"
-  var device = radio.take_offer(habits, get_offer(unit)) else panic("that isn't an offer")
-  var flights: List<Flight> = [Flight { arrival: Clock.monotonic(), datagram: device.accept() }]
-  while device.end_code is none {
-    flights.sort_by(flight => flight.arrival)
-    var outgoing = List<u8>()
-    if flights.first() is some(first) and first.arrival <= Clock.monotonic() {
-      datagram = flights.remove(0).datagram
-      if datagram[0] is 3 | 6 {
-        outgoing = datagram
-      } else {
-        if device.hear(datagram) is some(reply) {
-          flights.push(Flight { arrival: Clock.monotonic() + delay(reply), datagram: reply })
-        }
-
-        continue
-      }
-    }
-
-    limit = flights.first().map(next => max(next.arrival - Clock.monotonic(), 1us)) else 6s
-    incoming = send(unit, outgoing, limit)
-    if incoming.is_empty() {
-      expect not flights.is_empty()
-    } else {
-      flights.push(Flight { arrival: Clock.monotonic() + delay(incoming), datagram: incoming })
-    }
-  }
-
-  device
-}
-
 // A scene takes 3 ms over each datagram, so a delay of 2 ms with a timeout of 50 ms is scaled up.
 test "a unit is finished though polls always overtake blocks" {
   (buffer, is_quiet) = each((8, false), (4, true))
@@ -519,31 +491,6 @@ test "a unit is finished though polls always overtake blocks" {
     habits = Habits { buffer, ack_every: 4, is_quiet, wraps_to: 0 }
     device = download_with_delays(habits, datagram => if datagram[0] == 4 { 40ms } else { 0s })
     expect device.end_code == 0 and device.has_image()
-  })
-}
-
-type Disorder = blocks_last | reversed | random
-
-fn check_delays(truth: Behavior, block_count: Int, seed: u32) {
-  disorder = each(Disorder.all)
-  with_server(firmware_of(block_count), () => {
-    var luck = random.new(seed), last_sent = Clock.monotonic(), lead = 0
-    device = download_with_delays(habits_of(truth), datagram => match disorder {
-      :blocks_last => if datagram[0] == 4 { 500ms } else { 0s }
-      :random => Duration.from_ms(luck.below(501))
-      :reversed => {
-        // Each datagram overtakes those that were sent just before it.
-        lead = if Clock.monotonic() - last_sent < 500ms { (lead + 1) % 13 } else { 0 }
-        last_sent = Clock.monotonic()
-        500ms - 40ms * lead
-      }
-    })
-
-    if device.end_code == 1 {
-      expect not truth.acks_discards and truth.rollover == :one and device.blocks_stored == 255
-    } else {
-      expect device.end_code == 0 and device.has_image()
-    }
   })
 }
 
@@ -655,18 +602,6 @@ test "a quiet unit with a buffer of 8 that wraps to one is finished" {
   })
 }
 
-// Downloads the whole image, and returns the report's last two lines.
-fn identify(habits: Habits) -> List<Text> {
-  since = checkpoint()
-  device = download("unit-{since.at}", habits)
-  expect device.end_code == 0 and device.has_image()
-  copy news(since).last_items(2)
-}
-
-const mk1 = Habits { buffer: 1, ack_every: 1, is_quiet: false, wraps_to: 0 }
-const mk2 = Habits { buffer: 4, ack_every: 4, is_quiet: true, wraps_to: 1 }
-const mk4 = Habits { buffer: 4, ack_every: 2, is_quiet: true, wraps_to: 1 }
-
 test "described units are finished and identified, and their kinds are named" {
   with_fleet(sample_units, firmware_of(586), () => {
     expect identify(Habits { buffer: 11, ack_every: 12, is_quiet: false, wraps_to: 0 })
@@ -712,23 +647,6 @@ test "a unit is taken for one of the kinds at its address" {
     expect identify(mk2)
       == ["must be: buffer 4, acknowledges every 4, discards quietly, wraps to one", "kind: mk2"]
   })
-}
-
-// The sample, with the scene's address on line 6.
-fn listed_as(name: Str) -> Text { sample_units.replace("127.0.0.2 mk2", "127.0.0.1 {name}") }
-
-const mismatch = "doesn't match line 6 of the units file"
-
-fn mismatches(report: [Text]) -> List<Text> {
-  report.filter(line => line.starts_with("doesn't match"))
-}
-
-// Returns the report of a download that ends with this code. Only code 0 leaves the whole image.
-fn report_of(habits: Habits, end_code: u8, loss: Int = 0) -> List<Text> {
-  since = checkpoint()
-  device = download_with_loss("unit-{since.at}", habits, loss)
-  expect device.end_code == end_code and device.has_image() == (end_code == 0)
-  news(since)
 }
 
 test "a unit that doesn't match its line goes on as another kind, each time that it comes" {
@@ -839,15 +757,6 @@ test "a unit that misplaced a block before its fallback is sent END with code 1,
   })
 }
 
-const old_and_new = """
-  kind old buffer 4 ack 3 discards quietly wraps zero
-  kind new buffer 4 ack 3 discards quietly wraps one
-  at 127.0.0.1 old
-  """
-
-const old_unit = Habits { buffer: 4, ack_every: 3, is_quiet: true, wraps_to: 0 }
-const new_unit = Habits { ..old_unit, wraps_to: 1 }
-
 test "a swapped unit that's called complete with a wrong image has its line pointed out" {
   with_fleet(old_and_new, firmware_of(257), () => {
     since = checkpoint()
@@ -941,12 +850,6 @@ test "a block that no reply accounts for may have been misplaced too" {
   })
 }
 
-fn kind_of(name: Str, habits: Habits) -> Text {
-  discards = if habits.is_quiet { "quietly" } else { "openly" }
-  wraps = if habits.wraps_to == 0 { "zero" } else { "one" }
-  "kind {name} buffer {habits.buffer} ack {habits.ack_every} discards {discards} wraps {wraps}\n"
-}
-
 test "a described unit that misplaces a block always has its line pointed out" (
   truth: Behavior,
   twin: Behavior,
@@ -971,11 +874,6 @@ test "a described unit that misplaces a block always has its line pointed out" (
       )
   })
 }
-
-const every_unit = """
-  kind all buffer 1-16 ack 1-16 discards any wraps any
-  kind old buffer 1-8 ack 1-8 discards any wraps any
-  """
 
 test "a file may describe every behavior, in kinds that overlap" {
   with_fleet(every_unit, firmware_of(586), () => {
@@ -1007,23 +905,6 @@ test "once it's described, a quiet unit with a buffer of 12 gets every block in 
   })
 }
 
-// Returns what the server says as it refuses to start.
-fn refusal_of(units: [u8], options: [Text] = units_option) -> Text {
-  var message = ""
-  scenarios.run(
-    main,
-    autostart: false,
-    files: [("image.bin", "firmware"), ("units.txt", units)],
-    () => {
-      refusal = run_command(arguments(options).join(" "))
-      expect refusal.exit_code == 2 and refusal.stdout == ""
-      message = refusal.stderr
-    },
-  )
-
-  message
-}
-
 test "a units file with a bad line is refused, and the line is named" {
   line = each(
     "kind mk6 buffer 17 ack 1 discards any wraps any",
@@ -1041,13 +922,6 @@ expect refusal_of("", ["--units", "missing.txt"]).contains("missing.txt")
 
 expect refusal_of(sample_units, units_option + ["--rollover", "zero"])
   == "bootserver: --units: line 6: --rollover leaves 127.0.0.2 no behavior\n"
-
-// The sample, and then a comment of bytes that aren't UTF-8.
-fn units_of_size(size: Int) -> List<u8> {
-  var bytes = concat([sample_units, " #"])
-  bytes.grow_to(size, 0xff)
-  bytes
-}
 
 test "a units file may have 1 MiB, whatever is in its comments" {
   with_fleet(units_of_size(1024 * 1024), "firmware", () => {
