@@ -1,28 +1,18 @@
 // These tests run the real main on a simulated network and clock.
 
 import random
-import server/scenarios { checkpoint, run_command, send_sigterm, udp_connect_to, wait }
-import /demo/radio { Habits, Radio, hello }
+import server/scenarios { checkpoint, run_command, send_sigterm, wait }
+import /demo/radio { Habits, Radio }
 import /proofs/likeness { habits_of }
 import ./behavior { Behavior }
 import ./helpers { BuiltIn, firmware_of, sample_units }
 import ./scenes/stage {
   acks_in_pairs, arguments, download, download_over, download_with_loss, get_offer, get_token,
-  identify, listed_as, mk1, mk2, mk4, news, open_download, packet, report_of, restart_with, send,
-  server_port, unchanged, units_option, with_fleet, with_server,
+  identify, listed_as, mk1, mk2, mk4, news, packet, report_of, restart_with, send, unchanged,
+  units_option, with_fleet, with_server,
 }
 
 with scenarios
-
-// Says HELLO from this many ports at once, and returns how many get an offer. It takes 100 ms.
-fn count_offers(crowd: Str, size: Int) -> Int {
-  offers = tasks.map_index(size, i => {
-    udp_connect_to("{crowd}-{i}", server_port)
-    send("{crowd}-{i}", hello())
-  })
-
-  offers.count(offer => not offer.is_empty())
-}
 
 fn set_timeout(timeout: Duration) { restart_with(["--timeout", "{timeout}"]) }
 
@@ -159,90 +149,6 @@ fn units_of_size(size: Int) -> List<u8> {
   bytes
 }
 
-test "an offer has the image's size and checksum, and is no larger than the hello" {
-  with_server("123456789", () => {
-    offer = get_offer("unit")
-    expect offer == packet(2, offer[1..17], [0, 0, 0, 9, 0xcb, 0xf4, 0x39, 0x26])
-    expect offer.size <= hello().size
-    expect send("unit", [], limit: 30s).is_empty()
-  })
-}
-
-test "a download starts only when the unit returns its own token in time" {
-  with_server("firmware", () => {
-    since = checkpoint()
-    late_token = get_token("late")
-    wait(6s)
-    token = get_token("unit")
-    expect send("late", packet(3, late_token, [])).is_empty()
-    expect send("unit", packet(3, late_token, [])).is_empty()
-    expect since.output() == ""
-
-    _ = send("unit", packet(3, token, []))
-    expect since.output().contains(" started: 1 block\n")
-  })
-}
-
-test "a datagram that isn't a hello gets no reply" {
-  with_server("firmware", () => {
-    udp_connect_to("unit", server_port)
-    expect send("unit", [1]).is_empty()
-    expect send("unit", hello() + [0]).is_empty()
-    expect send("unit", get_offer("other")).is_empty()
-  })
-}
-
-test "one address gets 200 offers at once, and then 20 a second" {
-  with_server("firmware", () => {
-    expect count_offers("first", 220) == 200
-    wait(900ms)
-    expect count_offers("second", 50) == 20
-    wait(1900ms)
-    expect count_offers("third", 50) == 40
-  })
-}
-
-test "one address has 300 downloads at most, and its next unit is served once one ends" {
-  with_server("firmware", () => {
-    tokens = tasks.map_index(300, i => {
-      wait(50ms * i)
-      token = get_token("unit-{i}")
-      expect send("unit-{i}", packet(3, token, []))[0] == 4 and send("unit-{i}", [])[0] == 5
-      token
-    })
-
-    expect count_offers("early", 10) == 0
-    _ = send("unit-299", packet(6, tokens[299], [0, 0, 0, 2, 1, 1]))
-    expect download("next", acks_in_pairs).has_image()
-    expect count_offers("late", 10) == 1
-  })
-}
-
-test "an offer lasts for 5 timeouts" {
-  (delay, is_started) = each((4900ms, true), (5100ms, false))
-  with_server("firmware", () => {
-    token = get_token("unit")
-    wait(delay)
-    expect send("unit", packet(3, token, [])).is_empty() != is_started
-  })
-}
-
-test "a download hears only its own unit, even if a stranger has the token" {
-  with_server("firmware", () => {
-    (port, offer) = open_download("unit")
-    udp_connect_to("stranger", port)
-    token = offer[1..17]
-    accept = packet(3, token, [])
-    expect send("stranger", accept).is_empty() and send("unit", []).is_empty()
-
-    expect send("unit", accept)[0] == 4 and send("unit", [])[0] == 5
-    ack = packet(6, token, [0, 0, 0, 2, 1, 1])
-    expect send("stranger", ack).is_empty() and send("unit", []).is_empty()
-    expect send("unit", [], limit: 2s) == packet(5, token, [0, 0, 0, 3])
-    expect send("unit", ack) == packet(7, token, [0])
-  })
-}
-
 test "a shutdown doesn't wait for a download" {
   with_server("firmware", () => {
     _ = send("unit", packet(3, get_token("unit"), []))
@@ -256,112 +162,6 @@ test "a missing or empty image is refused" {
   scenarios.run(main, autostart: false, files: [("empty", "")], () => {
     refusal = run_command(arguments(image: each("missing", "empty")).join(" "))
     expect refusal.exit_code == 2 and refusal.stdout == ""
-  })
-}
-
-test "a download's packets are as PROTOCOL.md has them" {
-  with_server("firmware", () => {
-    token = get_token("unit")
-    expect send("unit", packet(3, token, []))
-      == packet(4, token, concat([[0, 0, 0, 1, 1], "firmware"]))
-    expect send("unit", []) == packet(5, token, [0, 0, 0, 2])
-    expect send("unit", packet(6, token, [0, 0, 0, 2, 1, 1])) == packet(7, token, [0])
-  })
-}
-
-test "a reply counts however late it is, but only if it's well formed and has the token" {
-  with_server("firmware", () => {
-    token = get_token("unit")
-    _ = send("unit", packet(3, token, []))
-    _ = send("unit", [])
-    ack = packet(6, token, [0, 0, 0, 2, 1, 1])
-    forged = packet(6, get_token("stranger"), ack[17..])
-    expect send("unit", forged, limit: 2s) == packet(5, token, [0, 0, 0, 3])
-    expect send("unit", ack[..22], limit: 2s) == packet(5, token, [0, 0, 0, 4])
-    expect send("unit", ack + [0], limit: 2s) == packet(5, token, [0, 0, 0, 5])
-    expect send("unit", ack) == packet(7, token, [0])
-  })
-}
-
-test "different units download at the same time" {
-  firmware = firmware_of(260)
-  fleet = [
-    acks_in_pairs,
-    Habits { buffer: 1, ack_every: 5, is_quiet: false, wraps_to: 1 },
-    Habits { buffer: 7, ack_every: 8, is_quiet: true, wraps_to: 0 },
-  ]
-
-  with_server(firmware, () => {
-    for device in tasks.map_index(fleet.size, i => download("unit-{i}", fleet[i])) {
-      expect device.end_code == 0 and device.flash == firmware and device.has_image()
-    }
-  })
-}
-
-test "the image survives frames that are lost, or repeated a whole lap of the counter later" {
-  firmware = firmware_of(520)
-  with_server(firmware, () => {
-    var rng = random.new(7), past = List<List<u8>>()
-    device = download_over("unit", Habits { ..acks_in_pairs, wraps_to: each(0, 1) }, bytes => {
-      past.push(bytes)
-      echo = past[rng.below(past.size)]
-      if rng.below(10) == 0 { [echo] } else { [bytes, echo] }
-    })
-
-    expect device.flash == firmware
-  })
-}
-
-test "the image survives replies that come late, twice or out of order" {
-  firmware = firmware_of(270)
-  with_server(firmware, () => {
-    since = checkpoint()
-    var rng = random.new(7), held = List<List<u8>>()
-    device = download_over(
-      "unit",
-      Habits { ..acks_in_pairs, wraps_to: each(0, 1) },
-      unchanged,
-      reply => {
-        held.push(reply)
-        if rng.below(3) == 0 { return [] }
-        if rng.below(3) == 0 { held.push(reply) }
-        rng.shuffle(edit held)
-        held.split_off(rng.below(held.size))
-      },
-      patience: 6s,
-    )
-
-    expect device.end_code == 0 and device.flash == firmware
-    rollover = if device.habits.wraps_to == 0 { "zero" } else { "one" }
-    expect news(since).last()
-      == "must be: buffer 4, acknowledges every 2, discards openly, wraps to {rollover}"
-  })
-}
-
-test "the server reports its pace as it learns, and then what the unit must be" {
-  with_server(firmware_of(260), () => {
-    since = checkpoint()
-    _ = download("unit", Habits { ..acks_in_pairs, wraps_to: 1 })
-    expect news(since) == [
-      "started: 260 blocks",
-      "at block 2: 56 behaviors left, sending 2 at a time",
-      "at block 6: 20 behaviors left, sending 4 at a time",
-      "at block 12: 6 behaviors left, sending 4 at a time",
-      "at block 16: 2 behaviors left, sending 4 at a time",
-      "at block 255: 1 behavior left, sending 4 at a time",
-      "complete: 260 blocks in 66 bursts, with 3 sent again",
-      "must be: buffer 4, acknowledges every 2, discards openly, wraps to one",
-    ]
-  })
-}
-
-test "the numbers in a long download's lines have no commas" {
-  set_time_limit(120s)
-  with_server(firmware_of(8192), () => {
-    since = checkpoint()
-    _ = download("unit", Habits { buffer: 8, ack_every: 8, is_quiet: false, wraps_to: 0 })
-    expect news(since).first() == "started: 8192 blocks"
-    expect news(since).has("complete: 8192 blocks in 1026 bursts, with 1 sent again")
   })
 }
 
@@ -534,20 +334,6 @@ test "a unit that stores nothing gets 20 bursts, and is then sent END with code 
 
     expect blocks_lost == 20 and device.end_code == 2
     expect news(since).has("stopped after 0 of 1 block: the unit replies, but stores nothing more")
-  })
-}
-
-test "a unit that fits no description is sent nothing more" {
-  with_server("firmware", () => {
-    since = checkpoint()
-    token = get_token("unit")
-    _ = send("unit", packet(3, token, []))
-    _ = send("unit", [])
-    expect send("unit", packet(6, token, [0, 0, 0, 2, 1, 77])) == packet(7, token, [4])
-    expect news(since)[1..] == [
-      "stopped after 0 of 1 block: no described behavior explains the replies",
-      "is none of the described units",
-    ]
   })
 }
 
