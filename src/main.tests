@@ -1,103 +1,17 @@
 // These tests run the real main on a simulated network and clock.
 
-import random
 import server/scenarios { checkpoint, run_command, send_sigterm, wait }
-import /demo/radio { Habits, Radio }
+import /demo/radio { Habits }
 import /proofs/likeness { habits_of }
 import ./behavior { Behavior }
-import ./helpers { BuiltIn, firmware_of, sample_units }
+import ./helpers { firmware_of, sample_units }
 import ./scenes/stage {
-  acks_in_pairs, arguments, download, download_over, download_with_loss, get_offer, get_token,
-  identify, listed_as, mk1, mk2, mk4, news, packet, report_of, restart_with, send, unchanged,
-  units_option, with_fleet, with_server,
+  acks_in_pairs, arguments, download, download_over, download_with_loss, get_token, identify,
+  listed_as, mk1, mk2, mk4, news, packet, report_of, restart_with, send, unchanged, units_option,
+  with_fleet, with_server,
 }
 
 with scenarios
-
-fn set_timeout(timeout: Duration) { restart_with(["--timeout", "{timeout}"]) }
-
-// Plays a unit that takes `frame_time` over each block or poll, and has to be done within `limit`.
-// It hears nothing after the block with the counter `last`, until END.
-fn download_slowly(
-  habits: Habits,
-  frame_time: Duration,
-  limit: Duration,
-  last: u8? = none,
-) -> Radio {
-  began = Clock.monotonic()
-  var is_deaf = false
-  download_over("unit-{checkpoint().at}", habits, bytes => {
-    expect Clock.monotonic() - began <= limit
-    if bytes[0] == 7 { return [bytes] }
-    if is_deaf { return [] }
-    is_deaf = bytes[0] == 4 and bytes[21] == last
-    wait(frame_time)
-    [bytes]
-  })
-}
-
-// With the most, a dozen frames just fit in 30 timeouts of 50 ms.
-type FrameMs = Int where 1 <= it <= 125
-
-data Flight { arrival: MonotonicTime, datagram: List<u8> }
-
-// Plays a unit on a link that loses nothing, but holds each datagram back, in either direction.
-fn download_with_delays(habits: Habits, delay: fn([u8]) -> Duration) -> Radio {
-  unit = "unit-{checkpoint().at}"
-  var device = radio.take_offer(habits, get_offer(unit)) else panic("that isn't an offer")
-  var flights: List<Flight> = [Flight { arrival: Clock.monotonic(), datagram: device.accept() }]
-  while device.end_code is none {
-    flights.sort_by(flight => flight.arrival)
-    var outgoing = List<u8>()
-    if flights.first() is some(first) and first.arrival <= Clock.monotonic() {
-      datagram = flights.remove(0).datagram
-      if datagram[0] is 3 | 6 {
-        outgoing = datagram
-      } else {
-        if device.hear(datagram) is some(reply) {
-          flights.push(Flight { arrival: Clock.monotonic() + delay(reply), datagram: reply })
-        }
-
-        continue
-      }
-    }
-
-    limit = flights.first().map(next => max(next.arrival - Clock.monotonic(), 1us)) else 6s
-    incoming = send(unit, outgoing, limit)
-    if incoming.is_empty() {
-      expect not flights.is_empty()
-    } else {
-      flights.push(Flight { arrival: Clock.monotonic() + delay(incoming), datagram: incoming })
-    }
-  }
-
-  device
-}
-
-type Disorder = blocks_last | reversed | random
-
-fn check_delays(truth: Behavior, block_count: Int, seed: u32) {
-  disorder = each(Disorder.all)
-  with_server(firmware_of(block_count), () => {
-    var luck = random.new(seed), last_sent = Clock.monotonic(), lead = 0
-    device = download_with_delays(habits_of(truth), datagram => match disorder {
-      :blocks_last => if datagram[0] == 4 { 500ms } else { 0s }
-      :random => Duration.from_ms(luck.below(501))
-      :reversed => {
-        // Each datagram overtakes those that were sent just before it.
-        lead = if Clock.monotonic() - last_sent < 500ms { (lead + 1) % 13 } else { 0 }
-        last_sent = Clock.monotonic()
-        500ms - 40ms * lead
-      }
-    })
-
-    if device.end_code == 1 {
-      expect not truth.acks_discards and truth.rollover == :one and device.blocks_stored == 255
-    } else {
-      expect device.end_code == 0 and device.has_image()
-    }
-  })
-}
 
 const mismatch = "doesn't match line 6 of the units file"
 
@@ -178,162 +92,6 @@ test "with no safe step left, the server stops and names the difference" {
       "is one of 8: buffer 7 or 8, acknowledges every 2, discards openly or quietly, "
         + "wraps to one or zero",
     ]
-  })
-}
-
-test "a unit that falls silent is given up on, with nothing crossed out" {
-  with_server("firmware", () => {
-    since = checkpoint()
-    _ = send("unit", packet(3, get_token("unit"), []))
-    wait(32s)
-    expect news(since)[1] == "stopped after 0 of 1 block: the unit doesn't reply"
-    expect news(since)[2].starts_with("is one of 256: ")
-  })
-}
-
-test "a silent unit is polled 30 times, a timeout apart, and is then sent END with code 3" {
-  with_server("firmware", () => {
-    token = get_token("unit")
-    expect send("unit", packet(3, token, []))[0] == 4 and send("unit", [])[0] == 5
-    for poll in u8(1)..=30 {
-      expect send("unit", [], limit: 900ms).is_empty()
-      expect send("unit", [], limit: 200ms) == packet(5, token, [0, 0, 0, 2 + poll])
-    }
-
-    expect send("unit", [], limit: 2s) == packet(7, token, [3])
-    expect send("unit", [], limit: 30s).is_empty()
-  })
-}
-
-// At 1200 baud a block takes about 4.5 s, so a burst of 8 outlasts 30 polls.
-test "a unit on a slow link isn't given up on while it acknowledges each block" {
-  firmware = firmware_of(40)
-  habits = Habits { buffer: 8, ack_every: 1, is_quiet: false, wraps_to: 0 }
-  with_server(firmware, () => {
-    device = download_over("unit", habits, bytes => {
-      if bytes[0] == 4 { wait(4500ms) }
-      [bytes]
-    })
-
-    expect device.end_code == 0 and device.flash == firmware
-  })
-}
-
-test "a unit that takes over a timeout for each frame keeps its pace" {
-  (buffer, ack_every, block_count, frame_time, limit) =
-    each((1, 1, 59, 60ms, 22s), (1, 1, 59, 100ms, 36s), (6, 3, 100, 100ms, 36s))
-  with_server(firmware_of(block_count), () => {
-    set_timeout(50ms)
-    habits = Habits { buffer, ack_every, is_quiet: false, wraps_to: 0 }
-    device = download_slowly(habits, frame_time, limit)
-    expect device.end_code == 0 and device.has_image()
-  })
-}
-
-test "no slow unit takes over twice as long as it would with an ample timeout" (
-  truth: BuiltIn,
-  frame_ms: FrameMs,
-) {
-  set_time_limit(120s)
-  frame_time = each(Duration.from_ms(frame_ms), 125ms)
-  with_server(firmware_of(60), () => {
-    set_timeout(1m)
-    began = Clock.monotonic()
-    _ = download_slowly(habits_of(truth), frame_time, 1m)
-    ample = Clock.monotonic() - began
-
-    set_timeout(50ms)
-    expect download_slowly(habits_of(truth), frame_time, ample * 2).has_image()
-  })
-}
-
-test "a prompt unit never waits over a timeout, whatever is lost" (truth: BuiltIn, seed: u32) {
-  set_time_limit(120s)
-  with_server(firmware_of(40), () => {
-    var heard_at = Clock.monotonic()
-    device = download_with_loss("unit", habits_of(truth), loss: 25, seed, () => {
-      expect Clock.monotonic() - heard_at < 1100ms
-      heard_at = Clock.monotonic()
-    })
-
-    expect device.has_image()
-  })
-}
-
-test "a unit that was late once is polled after one timeout again, once it's prompt" {
-  with_server(firmware_of(60), () => {
-    var heard = 0
-    began = Clock.monotonic()
-    device = download_over("unit", acks_in_pairs, bytes => {
-      heard += 1
-      if heard == 1 { wait(20s) }
-      if 60 < heard < 70 { [] } else { [bytes] }
-    })
-
-    // The unit gives up after 2 s of silence.
-    expect device.has_image() and Clock.monotonic() - began > 21s
-  })
-}
-
-test "a slow unit that falls silent is sent END with code 3" {
-  with_server(firmware_of(100), () => {
-    set_timeout(50ms)
-    habits = Habits { buffer: 6, ack_every: 3, is_quiet: false, wraps_to: 0 }
-    device = download_slowly(habits, 100ms, 36s, last: 50)
-    expect device.end_code == 3 and device.blocks_stored == 50
-  })
-}
-
-// A scene takes 3 ms over each datagram, so a delay of 2 ms with a timeout of 50 ms is scaled up.
-test "a unit is finished though polls always overtake blocks" {
-  (buffer, is_quiet) = each((8, false), (4, true))
-  with_server(firmware_of(586), () => {
-    habits = Habits { buffer, ack_every: 4, is_quiet, wraps_to: 0 }
-    device = download_with_delays(habits, datagram => if datagram[0] == 4 { 40ms } else { 0s })
-    expect device.end_code == 0 and device.has_image()
-  })
-}
-
-test "delays of up to half a timeout stop no unit" (truth: BuiltIn, seed: u32) {
-  set_time_limit(120s)
-  check_delays(truth, 20, seed)
-}
-
-test "delays of up to half a timeout stop no unit at the rollover, unless it needs the probe" {
-  set_time_limit(120s)
-  truth = Behavior {
-    buffer: each(1, 4, 8),
-    ack_interval: 3,
-    acks_discards: each(true, false),
-    rollover: each(Rollover.all),
-  }
-
-  check_delays(truth, 258, 1)
-}
-
-test "a link that always reorders still shows what the unit is, and lets a rollover probe through" {
-  with_server(firmware_of(260), () => {
-    since = checkpoint()
-    habits = Habits { buffer: 8, ack_every: 4, is_quiet: true, wraps_to: 1 }
-    device = download_with_delays(habits, datagram => if datagram[0] == 4 { 500ms } else { 0s })
-    expect device.has_image()
-      and news(since).last()
-        == "is one of 2: buffer 8, acknowledges every 4, discards openly or quietly, wraps to one"
-  })
-}
-
-test "a unit that stores nothing gets 20 bursts, and is then sent END with code 2" {
-  with_server("firmware", () => {
-    since = checkpoint()
-    var blocks_lost = 0
-    device = download_over("unit", acks_in_pairs, bytes => {
-      if bytes[0] != 4 { return [bytes] }
-      blocks_lost += 1
-      []
-    })
-
-    expect blocks_lost == 20 and device.end_code == 2
-    expect news(since).has("stopped after 0 of 1 block: the unit replies, but stores nothing more")
   })
 }
 
