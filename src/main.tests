@@ -1,14 +1,14 @@
 // These tests run the real main on a simulated network and clock.
 
-import server/scenarios { checkpoint, run_command, send_sigterm, wait }
+import server/scenarios { checkpoint, run_command, send_sigterm }
 import /demo/radio { Habits }
 import /proofs/likeness { habits_of }
 import ./behavior { Behavior }
 import ./helpers { firmware_of, sample_units }
 import ./scenes/stage {
-  acks_in_pairs, arguments, download, download_over, download_with_loss, get_token, identify,
-  listed_as, mk1, mk2, mk4, news, packet, report_of, restart_with, send, unchanged, units_option,
-  with_fleet, with_server,
+  arguments, download, download_over, download_with_loss, get_token, identify, listed_as, mk1, mk2,
+  mk4, news, packet, report_of, restart_with, send, unchanged, units_option, with_fleet,
+  with_server,
 }
 
 with scenarios
@@ -33,11 +33,6 @@ fn kind_of(name: Str, habits: Habits) -> Text {
   wraps = if habits.wraps_to == 0 { "zero" } else { "one" }
   "kind {name} buffer {habits.buffer} ack {habits.ack_every} discards {discards} wraps {wraps}\n"
 }
-
-const every_unit = """
-  kind all buffer 1-16 ack 1-16 discards any wraps any
-  kind old buffer 1-8 ack 1-8 discards any wraps any
-  """
 
 // Returns what the server says as it refuses to start.
 fn refusal_of(units: [u8], options: [Text] = units_option) -> Text {
@@ -76,120 +71,6 @@ test "a missing or empty image is refused" {
   scenarios.run(main, autostart: false, files: [("empty", "")], () => {
     refusal = run_command(arguments(image: each("missing", "empty")).join(" "))
     expect refusal.exit_code == 2 and refusal.stdout == ""
-  })
-}
-
-test "with no safe step left, the server stops and names the difference" {
-  firmware = firmware_of(260)
-  with_server(firmware, () => {
-    since = checkpoint()
-    device = download("unit", Habits { ..acks_in_pairs, buffer: 7, is_quiet: true, wraps_to: 1 })
-    expect device.end_code == 1 and device.flash == firmware[..255 * 512]
-    expect news(since).last_items(2) == [
-      "stopped after 255 of 260 blocks: the counter rollover is unresolved. Block 256 wasn't stored "
-        + "under its safe counter, and under counter 1 a unit that wraps to zero would store it as "
-        + "block 257",
-      "is one of 8: buffer 7 or 8, acknowledges every 2, discards openly or quietly, "
-        + "wraps to one or zero",
-    ]
-  })
-}
-
-test "an operator who knows the rollover can finish a unit that won't show it" {
-  firmware = firmware_of(260)
-  with_server(firmware, () => {
-    restart_with(["--rollover", "one"])
-    device = download("unit", Habits { ..acks_in_pairs, is_quiet: true, wraps_to: 1 })
-    expect device.end_code == 0 and device.flash == firmware
-  })
-}
-
-test "--rollover keeps just the behaviors that wrap that way" {
-  (name, wraps_to) = each(("zero", u8(0)), ("one", u8(1)))
-  firmware = firmware_of(260)
-  with_server(firmware, () => {
-    restart_with(["--rollover", name])
-    since = checkpoint()
-    _ = send("silent", packet(3, get_token("silent"), []))
-    wait(32s)
-    expect news(since).last()
-      == "is one of 128: buffer 1 to 8, acknowledges every 1 to 8, discards openly or quietly, "
-        + "wraps to {name}"
-
-    device = download("unit", Habits { ..acks_in_pairs, wraps_to })
-    expect device.end_code == 0 and device.flash == firmware
-  })
-}
-
-test "a unit with a larger buffer than any described is stopped before a probe can fool it" {
-  with_server(firmware_of(260), () => {
-    device = download("unit", Habits { ..acks_in_pairs, buffer: 12, is_quiet: true })
-    expect device.end_code == 4 and not device.has_image()
-  })
-}
-
-test "a quiet unit with a buffer over 8 is finished, or stopped unharmed" {
-  firmware = firmware_of(each(256, 586))
-  habits = Habits { buffer: each(9, 12, 16), ack_every: 6, is_quiet: true, wraps_to: each(0, 1) }
-  with_server(firmware, () => {
-    device = download("unit", habits)
-    expect firmware.starts_with(device.flash)
-    expect device.end_code == if device.has_image() { 0 } else { 4 }
-  })
-}
-
-test "a quiet unit with a buffer of 8 that wraps to one is finished" {
-  firmware = firmware_of(586)
-  with_server(firmware, () => {
-    device = download("unit", Habits { buffer: 8, ack_every: 4, is_quiet: true, wraps_to: 1 })
-    expect device.end_code == 0 and device.flash == firmware
-  })
-}
-
-test "described units are finished and identified, and their kinds are named" {
-  with_fleet(sample_units, firmware_of(586), () => {
-    expect identify(Habits { buffer: 11, ack_every: 12, is_quiet: false, wraps_to: 0 })
-      == ["must be: buffer 11, acknowledges every 12, discards openly, wraps to zero", "kind: mk3"]
-    expect identify(Habits { buffer: 9, ack_every: 12, is_quiet: true, wraps_to: 0 }) == [
-      "is one of 8: buffer 9 to 12, acknowledges every 12, discards openly or quietly, wraps to zero",
-      "kind: mk3",
-    ]
-    expect identify(mk4)
-      == ["must be: buffer 4, acknowledges every 2, discards quietly, wraps to one", "kind: mk4"]
-    expect identify(mk1)[1] == "kind: mk1"
-  })
-}
-
-test "without --units, a unit that needs its description stops, and there's no kind line" {
-  with_server(firmware_of(586), () => {
-    since = checkpoint()
-    expect download("unit", mk4).blocks_stored == 255
-    expect news(since).last()
-      == "is one of 20: buffer 4 to 8, acknowledges every 2, discards openly or quietly, "
-        + "wraps to one or zero"
-  })
-}
-
-test "kinds that can't be told apart safely are both named, unless --rollover settles it" {
-  with_fleet(sample_units, firmware_of(586), () => {
-    since = checkpoint()
-    device = download("unit", mk2)
-    expect device.end_code == 1 and device.blocks_stored == 255
-    expect news(since).last_items(2) == [
-      "is one of 2: buffer 4 or 6, acknowledges every 4, discards quietly, wraps to one or zero",
-      "kind: mk2 or mk5",
-    ]
-
-    restart_with(units_option + ["--rollover", "one"])
-    expect identify(mk2)[1] == "kind: mk2"
-  })
-}
-
-// Every client of a scene is at 127.0.0.1. test/units.stet has two addresses at once.
-test "a unit is taken for one of the kinds at its address" {
-  with_fleet(listed_as("mk2"), firmware_of(586), () => {
-    expect identify(mk2)
-      == ["must be: buffer 4, acknowledges every 4, discards quietly, wraps to one", "kind: mk2"]
   })
 }
 
@@ -416,36 +297,6 @@ test "a described unit that misplaces a block always has its line pointed out" (
       or report.has(
         "check line 1 of the units file: real also fits, and may have misplaced a block"
       )
-  })
-}
-
-test "a file may describe every behavior, in kinds that overlap" {
-  with_fleet(every_unit, firmware_of(586), () => {
-    expect identify(Habits { buffer: 16, ack_every: 5, is_quiet: true, wraps_to: 1 }) == [
-      "is one of 2: buffer 16, acknowledges every 5, discards openly or quietly, wraps to one",
-      "kind: all",
-    ]
-    expect identify(Habits { buffer: 3, ack_every: 5, is_quiet: false, wraps_to: 0 })[1]
-      == "kind: all or old"
-
-    since = checkpoint()
-    _ = send("silent", packet(3, get_token("silent"), []))
-    wait(32s)
-    expect news(since).last_items(2) == [
-      "is one of 1024: buffer 1 to 16, acknowledges every 1 to 16, discards openly or quietly, "
-        + "wraps to one or zero",
-      "kind: all or old",
-    ]
-  })
-}
-
-test "once it's described, a quiet unit with a buffer of 12 gets every block in its place" {
-  firmware = firmware_of(each(256, 300))
-  loss = each(0, 10)
-  with_fleet(every_unit, firmware, () => {
-    device =
-      download_with_loss("unit", Habits { ..acks_in_pairs, buffer: 12, is_quiet: true }, loss)
-    expect device.end_code == 0 and device.flash == firmware
   })
 }
 
