@@ -48,6 +48,20 @@ test "a missing or empty image is refused" {
   })
 }
 
+test "a timeout of 0 is refused" {
+  expect refusal_of("", ["--timeout", "0s"]).contains("must be at least 1ms")
+}
+
+test "a second server on a port that's in use exits with 1" {
+  with_server("firmware", () => { expect run_command(arguments().join(" ")).exit_code == 1 })
+}
+
+test "an address with a leading zero, brackets or a zone is refused" {
+  address = each("127.0.0.02", "[::1]", "fe80::1%eth0")
+  expect refusal_of("kind a buffer 1 ack 1 discards any wraps any\nat {address} a")
+    == "bootserver: --units: line 2: that isn't an IPv4 or IPv6 address\n"
+}
+
 test "a units file with a bad line is refused, and the line is named" {
   line = each(
     "kind mk6 buffer 17 ack 1 discards any wraps any",

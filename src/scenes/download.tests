@@ -6,7 +6,8 @@ import server/scenarios { checkpoint }
 import /demo/radio { Habits }
 import /src/helpers { firmware_of }
 import ./stage {
-  acks_in_pairs, download, download_over, get_token, news, packet, send, unchanged, with_server,
+  acks_in_pairs, download, download_over, get_token, news, packet, report_of, send, unchanged,
+  with_server,
 }
 
 with scenarios
@@ -103,6 +104,22 @@ test "the server reports its pace as it learns, and then what the unit must be" 
       "at block 255: 1 behavior left, sending 4 at a time",
       "complete: 260 blocks in 66 bursts, with 3 sent again",
       "must be: buffer 4, acknowledges every 2, discards openly, wraps to one",
+    ]
+  })
+}
+
+test "the example in README.md gets the lines that it shows" {
+  with_server(firmware_of(586), () => {
+    expect report_of(Habits { buffer: 6, ack_every: 3, is_quiet: false, wraps_to: 1 }, 0) == [
+      "started: 586 blocks",
+      "at block 2: 168 behaviors left, sending 2 at a time",
+      "at block 6: 20 behaviors left, sending 4 at a time",
+      "at block 12: 6 behaviors left, sending 4 at a time",
+      "at block 17: 4 behaviors left, sending 5 at a time",
+      "at block 23: 2 behaviors left, sending 6 at a time",
+      "at block 255: 1 behavior left, sending 6 at a time",
+      "complete: 586 blocks in 100 bursts, with 2 sent again",
+      "must be: buffer 6, acknowledges every 3, discards openly, wraps to one",
     ]
   })
 }

@@ -1,11 +1,12 @@
 // Units that are what the units file says they are.
 
-import server/scenarios { checkpoint, wait }
+import server/scenarios { checkpoint, wait, write_file }
 import /demo/radio { Habits }
 import /src/helpers { firmware_of, sample_units }
 import ./stage {
-  acks_in_pairs, download, download_with_loss, get_token, identify, listed_as, mk1, mk2, mk4, news,
-  packet, restart_with, send, units_option, with_fleet, with_server,
+  acks_in_pairs, download, download_over, download_with_loss, get_token, identify, listed_as, mk1,
+  mk2, mk4, news, packet, report_of, restart_with, send, unchanged, units_option, with_fleet,
+  with_server,
 }
 
 with scenarios
@@ -59,6 +60,29 @@ test "a unit is taken for one of the kinds at its address" {
   with_fleet(listed_as("mk2"), firmware_of(586), () => {
     expect identify(mk2)
       == ["must be: buffer 4, acknowledges every 4, discards quietly, wraps to one", "kind: mk2"]
+  })
+}
+
+test "a listed unit that never replies may be any kind on its line, and the line isn't doubted" {
+  with_fleet(listed_as("mk4 mk2"), firmware_of(586), () => {
+    since = checkpoint()
+    device = download_over("unit", mk2, unchanged, _ => [])
+    expect device.end_code == 3
+      and news(since)[1..] == [
+        "stopped after 0 of 586 blocks: the unit doesn't reply",
+        "is one of 3: buffer 4, acknowledges every 2 or 4, discards quietly, wraps to one or zero",
+        "kind: mk2 or mk4",
+      ]
+  })
+}
+
+test "the image and the units file are read once, and a byte order mark is skipped" {
+  with_fleet("\u{feff}{listed_as("mk2")}", firmware_of(586), () => {
+    write_file("units.txt", "")
+    write_file("image.bin", "")
+    report = report_of(mk2, 0)
+    expect report.has("complete: 586 blocks in 147 bursts, with 0 sent again")
+    expect report.last() == "kind: mk2"
   })
 }
 

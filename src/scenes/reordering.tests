@@ -122,3 +122,23 @@ test "a unit that stores nothing gets 20 bursts, and is then sent END with code 
     expect news(since).has("stopped after 0 of 1 block: the unit replies, but stores nothing more")
   })
 }
+
+test "the last four of 20 bursts are spaced by a sixteenth of a timeout, a quarter, and then one" {
+  with_server("firmware", () => {
+    var block_sent = Clock.monotonic(), gaps = List<Duration>()
+    device = download_over("unit", acks_in_pairs, bytes => {
+      if bytes[0] == 4 {
+        block_sent = Clock.monotonic()
+        return []
+      }
+
+      if bytes[0] == 5 { gaps.push(Clock.monotonic() - block_sent) }
+      [bytes]
+    })
+
+    // The scene itself takes a few milliseconds over each datagram.
+    spacings = List.filled(16, 0s) + [62_500us, 250ms, 1s, 1s]
+    expect device.end_code == 2 and gaps.size == spacings.size
+    for at, gap in gaps { expect spacings[at] - 5ms <= gap <= spacings[at] + 5ms }
+  })
+}
