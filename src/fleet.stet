@@ -44,48 +44,3 @@ pub fn Fleet.kinds_at(self, address: Addr) -> List<Kind> {
   listed = @placements.get(address) else return @kinds
   @kinds.filter(kind => listed.names.has(kind.name))
 }
-
-// Returns the fleet as it is for a unit that doesn't match its `at` line.
-pub fn Fleet.without_placements(self) -> Fleet {
-  claim result.kinds == @kinds
-  claim every address: Addr {
-    every kind in @kinds { result.allows(address, kind) }
-  }
-
-  Fleet { kinds: @kinds, placements: Map() }
-}
-
-// Returns those of `behaviors` that a unit at `address` may have.
-pub fn Fleet.narrow(self, behaviors: [Behavior], address: Addr) -> List<Behavior> {
-  claim every candidate: Behavior {
-    result.has(candidate)
-      == (behaviors.has(candidate)
-        and any kind in @kinds { @allows(address, kind) and kind.includes(candidate) })
-  }
-
-  kinds = @kinds_at(address)
-  behaviors.filter(candidate => kinds.any(kind => kind.includes(candidate)))
-}
-
-// Returns the kinds that are allowed at `address` and still have one of the `remaining` behaviors.
-pub fn Fleet.remaining_kinds(self, remaining: Set<Behavior>, address: Addr) -> List<Kind> {
-  claim every kind: Kind {
-    result.has(kind)
-      == (@allows(address, kind) and any candidate in remaining { kind.includes(candidate) })
-  }
-
-  @kinds_at(address).filter(kind => remaining.any(candidate => kind.includes(candidate)))
-}
-
-// What's said of one address never affects a download at another.
-pub proof fn other_addresses_are_ignored(
-  a: Fleet,
-  b: Fleet,
-  address: Addr,
-  behaviors: [Behavior],
-  remaining: Set<Behavior>,
-) {
-  require a.kinds == b.kinds and identical(a.placements.get(address), b.placements.get(address))
-  claim a.narrow(behaviors, address) == b.narrow(behaviors, address)
-  claim a.remaining_kinds(remaining, address) == b.remaining_kinds(remaining, address)
-}

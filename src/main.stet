@@ -74,15 +74,15 @@ fn main() -> u8 {
   }
 
   firmware = image.from_bytes(bytes) else return io.report(2, "bootserver: the image is empty")
-  described = read_fleet(options) catch e { return io.report(2, "bootserver: --units: {e}") }
-  behaviors = (if described is none { behavior.catalog() } else { behavior.all() }).filter(
+  units = read_fleet(options) catch e { return io.report(2, "bootserver: --units: {e}") }
+  behaviors = (if units is none { behavior.catalog() } else { behavior.all() }).filter(
     candidate => options.rollover is none or options.rollover == candidate.rollover
   )
   settings = Settings {
     host: options.listen.host,
     firmware,
     behaviors,
-    described,
+    units,
     timeout: options.timeout,
   }
 

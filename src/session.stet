@@ -1,14 +1,15 @@
 // One unit's download, on a socket of its own.
 
-import addr { Addr, Endpoint }
+import addr { Endpoint }
 import cores
 import net
 import tasks
-import ./behavior { Behavior, Rollover }
-import ./fleet { Fleet, Kind }
+import ./behavior { Behavior }
+import ./fleet { Fleet }
 import ./image { Image }
 import ./poll_timer { PollTimer }
 import ./report
+import ./standing { Listing, Standing }
 import ./transfer { Burst, Outcome, Transfer }
 import ./wire
 
@@ -19,38 +20,9 @@ pub data Settings {
   host: Host,
   firmware: Image,
   behaviors: List<Behavior>,
-  described: Fleet?,  // narrows those behaviors for each address
+  units: Fleet?,  // narrows those behaviors for each address
   timeout: Duration,
 }
-
-fn Settings.behaviors_at(self, address: Addr) -> List<Behavior> {
-  claim every candidate: Behavior {
-    result.has(candidate)
-      == (@behaviors.has(candidate)
-        and if @described is some(units) {
-          any kind in units.kinds { units.allows(address, kind) and kind.includes(candidate) }
-        })
-  }
-
-  if @described is some(units) { units.narrow(@behaviors, address) } else { @behaviors }
-}
-
-// Returns the kinds that the address's `at` line leaves out, but that fit every reply in its
-// download and may have misplaced a block.
-fn Settings.suspect_kinds(self, units: Fleet, address: Addr, download: Transfer) -> List<Kind> {
-  unlisted = units.without_placements()
-  listed = Set.of(units.narrow(@behaviors, address))
-
-  // A unit can't misplace blocks that are all numbered its way. Leaving those behaviors out saves
-  // most of the replay, since they're the ones that last to its end.
-  at_risk = Rollover.all.filter(rollover => download.has_misnumbered(rollover))
-  others = unlisted.narrow(@behaviors, address)
-    .filter(candidate => at_risk.has(candidate.rollover) and not listed.has(candidate))
-  unlisted.remaining_kinds(download.suspects(others), address)
-}
-
-// Returns the number of the address's `at` line, if it has one.
-fn Settings.line_for(self, address: Addr) -> Int? { @described?.placements.get(address)?.line }
 
 type Session { socket: net.Socket, unit: net.Peer, name: Text, token: List<u8> }
 
@@ -91,6 +63,11 @@ fn Session.send_burst(self, burst: Burst, settings: Settings) {
 }
 
 fn Session.collect_replies(self, edit download: Transfer, timeout: Duration) {
+  // Only a reply is observed.
+  claim before Transfer.observe(_, serial, ack) {
+    last wire.parse_ack returned some(reply) and reply == (serial, ack)
+  }
+
   tasks.limit_waits(timeout, () => {
     while download.is_waiting() and @receive() is some(bytes) {
       if wire.parse_ack(bytes, @token) is some((serial, ack)) { download.observe(serial, ack) }
@@ -114,6 +91,12 @@ fn Session.await_replies(self, edit download: Transfer, edit timer: PollTimer, t
 
 // Returns none if the server is shutting down.
 fn Session.deliver(self, edit download: Transfer, settings: Settings) -> Outcome? {
+  // Each frame that it builds is one that was planned, under the serial number that it was given.
+  claim before wire.frame_packet(_, serial, frame, _) {
+    last Transfer.next_step returned :send(burst)
+      and burst.frames.get(serial - burst.first_serial) == frame
+  }
+
   var behaviors_left = download.known.behaviors().size, timer = PollTimer()
   while not tasks.is_canceled() {
     is_new_burst = not download.is_waiting()
@@ -132,68 +115,135 @@ fn Session.deliver(self, edit download: Transfer, settings: Settings) -> Outcome
   none
 }
 
-// Answers a HELLO from the unit at `endpoint`.
-pub fn run(unit: net.Peer, endpoint: Endpoint, settings: Settings) {
-  claim never uses Udp.receive except [Session.receive]
+// A download that has stopped, and where its unit stood by then.
+data Ending { download: Transfer, outcome: Outcome, standing: Standing }
 
-  // It drives one Transfer as proofs/world.stet does.
+// Goes on with a download whose unit didn't match its `at` line. Returns none at a shutdown.
+fn Session.fall_back(
+  self,
+  take download: Transfer,
+  listing: Listing,
+  settings: Settings,
+) -> Ending? {
+  @print(report.mismatch(listing.line))
+  standing = listing.without_line()
+  behaviors = standing.narrow(settings.behaviors)
+
+  // Replaying a long download takes a while, and mustn't hold the others up.
+  download = try cores.compute(() => download.fall_back(behaviors))
+  if report.progress(download) is some(news) { @print(news) }
+  outcome = try @deliver(edit download, settings)
+  Ending { download, outcome, standing }
+}
+
+// Sends the image, and falls back if it has to. Returns none at a shutdown.
+fn Session.download(self, standing: Standing, settings: Settings) -> Ending? {
+  // It drives one Transfer as proofs/world.stet does, and returns that Transfer's own outcome.
   claim Transfer.new.calls.size <= 1
   claim before Transfer.new(behaviors, block_count, may_fall_back, checks_buffer) {
-    behaviors == settings.behaviors_at(endpoint.address)
+    behaviors == standing.narrow(settings.behaviors)
       and block_count == settings.firmware.block_count()
-      and may_fall_back == (settings.line_for(endpoint.address) is not none)
-      and checks_buffer == (settings.described is none)
+      and may_fall_back == (standing is :listed(_))
+      and checks_buffer == (standing is :no_file)
   }
 
-  // It names the address's own line, once, and only when all that the line allows is crossed out.
+  claim if result is some(ending) {
+    last Transfer.next_step returned :stop(outcome) and outcome == ending.outcome
+  }
+
+  // It names the unit's own line, once, and only when all that the line allows is crossed out.
   claim report.mismatch.calls.size <= 1
   claim before report.mismatch(line) {
-    settings.line_for(endpoint.address) == line
+    standing is :listed(listing)
+      and listing.line == line
       and last Transfer.next_step returned :stop(:unexplained)
   }
 
-  // Only then does it fall back, and on all of the file's kinds.
+  // Only then does it fall back, or change the unit's standing, and that's to all the file's kinds.
   claim before Transfer.fall_back(_, behaviors) {
     report.mismatch called
-      and settings.described is some(units)
-      and behaviors == units.without_placements().narrow(settings.behaviors, endpoint.address)
+      and standing is :listed(listing)
+      and behaviors == listing.without_line().narrow(settings.behaviors)
   }
 
-  // It only asks for the address's own line to be checked, and not after a fallback.
+  claim if result is some(ending) {
+    if report.mismatch called {
+      standing is :listed(listing) and ending.standing == listing.without_line()
+    } else {
+      ending.standing == standing
+    }
+  }
+
+  var download = Transfer(
+    standing.narrow(settings.behaviors),
+    settings.firmware.block_count(),
+    may_fall_back: standing is :listed(_),
+    checks_buffer: standing is :no_file,
+  )
+  outcome = try @deliver(edit download, settings)
+  if outcome is :unexplained and standing is :listed(listing) {
+    return @fall_back(download, listing, settings)
+  }
+
+  Ending { download, outcome, standing }
+}
+
+// Sends END, and prints the report.
+fn Session.finish(self, ending: Ending, settings: Settings) {
+  claim before wire.end_packet(_, outcome) { outcome == ending.outcome }
+  claim before report.ending(_, outcome) { outcome == ending.outcome }
+
+  // It only asks for the unit's own line to be checked, and a unit that fell back has none.
   claim before report.check_line(line, _) {
-    settings.line_for(endpoint.address) == line and report.mismatch never called
+    ending.standing is :listed(listing) and listing.line == line
   }
 
-  // Each frame that it builds is one that was planned, under the serial number that it was given.
-  claim before wire.frame_packet(_, serial, frame, firmware) {
-    firmware == settings.firmware
-      and last Transfer.next_step returned :send(burst)
-      and burst.frames.get(serial - burst.first_serial) == frame
-  }
-
-  // Only a reply is observed, and only the Transfer's own outcome is announced.
-  claim before Transfer.observe(_, serial, ack) {
-    last wire.parse_ack returned some(reply) and reply == (serial, ack)
-  }
-
-  claim before wire.end_packet(_, outcome) {
-    last Transfer.next_step returned :stop(ended) and ended == outcome
-  }
-
-  claim before report.ending(_, outcome) {
-    last Transfer.next_step returned :stop(ended) and ended == outcome
-  }
-
-  // The kinds that it names have the behaviors in the verdict, and are those of this address unless
-  // the unit didn't match them.
+  // The kinds that it names are those that the unit may be, and have the behaviors in the verdict.
   claim before report.kind_line(kinds) {
-    settings.described is some(units)
+    ending.standing is not :no_file
       and last report.verdict(remaining) returned _
-      and if report.mismatch called {
-        kinds == units.without_placements().remaining_kinds(remaining, endpoint.address)
-      } else {
-        kinds == units.remaining_kinds(remaining, endpoint.address)
-      }
+      and kinds == ending.standing.remaining_kinds(remaining)
+  }
+
+  Ending { download, outcome, standing } = ending
+  @send(wire.end_packet(@token, outcome))
+  if standing is :listed(listing) {
+    // This is a replay too, so it comes after END.
+    kinds = cores.compute(() => listing.suspect_kinds(settings.behaviors, download)) else return
+    if not kinds.is_empty() { @print(report.check_line(listing.line, kinds)) }
+  }
+
+  @print(report.ending(download, outcome))
+  remaining = download.known.behaviors()
+  @print(report.verdict(remaining))
+  if standing is not :no_file {
+    @print(report.kind_line(standing.remaining_kinds(remaining)))
+  }
+}
+
+// Answers a HELLO from the unit at `endpoint`.
+pub fn run(unit: net.Peer, endpoint: Endpoint, settings: Settings) {
+  // Each of these is only reached through the step whose claims cover it.
+  claim never uses Udp.receive except [Session.receive]
+  claim never uses Transfer.observe except [Session.collect_replies]
+  claim never uses wire.frame_packet except [Session.deliver]
+  claim never uses Transfer.new except [Session.download]
+  claim never uses Transfer.fall_back except [Session.download]
+  claim never uses report.mismatch except [Session.download]
+  claim never uses wire.end_packet except [Session.finish]
+  claim never uses report.check_line except [Session.finish]
+  claim never uses report.ending except [Session.finish]
+  claim never uses report.kind_line except [Session.finish]
+
+  // There's one download, of this image to this address, and it's the one that's reported.
+  claim Session.download.calls.size <= 1
+  claim before Session.download(_, standing, given) {
+    standing == Standing(settings.units, endpoint.address) and identical(given, settings)
+  }
+
+  claim before wire.frame_packet(_, _, _, firmware) { firmware == settings.firmware }
+  claim before Session.finish(_, ending, _) {
+    last Session.download returned some(ended) and identical(ended, ending)
   }
 
   name = "{endpoint}"
@@ -203,39 +253,6 @@ pub fn run(unit: net.Peer, endpoint: Endpoint, settings: Settings) {
   session = Session { socket, unit, name, token: Random.bytes(wire.token_size) }
   if not session.offer(settings) { return }
   session.print(report.started(settings.firmware.block_count()))
-
-  at_line = settings.line_for(endpoint.address)
-  var download = Transfer(
-    settings.behaviors_at(endpoint.address),
-    settings.firmware.block_count(),
-    may_fall_back: at_line is not none,
-    checks_buffer: settings.described is none,
-  )
-  var outcome = session.deliver(edit download, settings) else return
-  mismatched_line = if outcome is :unexplained { at_line } else { none }
-  if mismatched_line is some(line) and settings.described is some(units) {
-    session.print(report.mismatch(line))
-    behaviors = units.without_placements().narrow(settings.behaviors, endpoint.address)
-
-    // Replaying a long download takes a while, and mustn't hold the others up.
-    download = cores.compute(() => download.fall_back(behaviors)) else return
-    if report.progress(download) is some(news) { session.print(news) }
-    outcome = session.deliver(edit download, settings) else return
-  }
-
-  session.send(wire.end_packet(session.token, outcome))
-  if at_line is some(line) and mismatched_line is none and settings.described is some(units) {
-    // This is a replay too, so it comes after END.
-    kinds =
-      cores.compute(() => settings.suspect_kinds(units, endpoint.address, download)) else return
-    if not kinds.is_empty() { session.print(report.check_line(line, kinds)) }
-  }
-
-  session.print(report.ending(download, outcome))
-  remaining = download.known.behaviors()
-  session.print(report.verdict(remaining))
-  if settings.described is some(units) {
-    allowed = if mismatched_line is none { units } else { units.without_placements() }
-    session.print(report.kind_line(allowed.remaining_kinds(remaining, endpoint.address)))
-  }
+  ending = session.download(Standing(settings.units, endpoint.address), settings) else return
+  session.finish(ending, settings)
 }
