@@ -43,10 +43,10 @@ pub type World {
 
   // That holds throughout for a unit that's described from the start, which never falls back. After
   // a fallback, it holds from when no model is spoiled.
-  claim if @is_described and not @server.has_fallen_back { @is_trusted() }
+  claim if @is_described and @server.basis is not :fallen_back { @is_trusted() }
   claim every method {
     (if old @is_described {
-      @is_described and @server.has_fallen_back == old @server.has_fallen_back
+      @is_described and (@server.basis is :fallen_back) == (old @server.basis is :fallen_back)
     }) and (if (old self).is_trusted() { @is_trusted() })
   }
 
@@ -66,7 +66,7 @@ pub type World {
   }
   claim if @is_described { @server.known.possible.has(@history[@device.serial]) }
   claim every reply in @replies { is_true(reply, @device.token, @history, @frames) }
-  claim if @server.entries is some(entries) {
+  claim if @server.basis is :provisional(entries) {
     entries.size == @server.known.answered and is_journal(entries, @history)
   }
 
@@ -156,15 +156,15 @@ pub fn World.new(
   truth: Behavior,
   take firmware: Image,
   token: [u8; 16],
-  may_fall_back: Bool = false,
+  is_provisional: Bool = false,
   checks_buffer: Bool = false,
 ) -> World {
-  claim result.is_described == behaviors.has(truth) and not result.server.has_fallen_back
+  claim result.is_described == behaviors.has(truth) and result.server.basis is not :fallen_back
   claim result.device.habits == habits_of(truth) and result.firmware == firmware
 
   device = radio.take_offer(habits_of(truth), wire.offer_packet(token, firmware))
     else panic("that's an offer")
-  server = Transfer(behaviors, firmware.block_count(), may_fall_back, checks_buffer)
+  server = Transfer(behaviors, firmware.block_count(), is_provisional, checks_buffer)
   World {
     firmware,
     server,
@@ -196,12 +196,12 @@ pub fn World.step(edit self) -> Step {
 
 // The server has crossed out all of its behaviors, and falls back on these.
 pub fn World.fall_back(edit self, behaviors: [Behavior]) {
-  require @server.entries is not none and @server.known.confirmed.is_empty()
+  require @server.basis is :provisional(_) and @server.known.confirmed.is_empty()
   claim @is_described == behaviors.has(@unit().behavior)
 
   proof keeps_its_behavior(@history, @frames, @device.serial)
   @is_described = behaviors.has(@history[0].behavior)
-  proof if @is_described and @server.entries is some(entries) {
+  proof if @is_described and @server.basis is :provisional(entries) {
     stays_explained(@history, entries, behaviors, entries.size)
     prove entries[..entries.size] == entries
   }
@@ -212,7 +212,7 @@ pub fn World.fall_back(edit self, behaviors: [Behavior]) {
 
 // The download has ended without a fallback, and the server judges these behaviors by it.
 pub fn World.suspects(self, behaviors: [Behavior]) -> Set<Behavior> {
-  require @server.entries is not none
+  require @server.basis is :provisional(_)
 
   // If the unit has one of them, it's suspected unless every block went where it belongs.
   claim if behaviors.has(@unit().behavior) and not result.has(@unit().behavior) {
@@ -220,7 +220,7 @@ pub fn World.suspects(self, behaviors: [Behavior]) -> Set<Behavior> {
   }
 
   proof keeps_its_behavior(@history, @frames, @device.serial)
-  proof if behaviors.has(@history[0].behavior) and @server.entries is some(entries) {
+  proof if behaviors.has(@history[0].behavior) and @server.basis is :provisional(entries) {
     stays_explained(@history, entries, behaviors, entries.size)
     prove entries[..entries.size] == entries
     stays_possible(@history, @frames, @server.belief_in(behaviors))

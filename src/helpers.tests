@@ -39,10 +39,10 @@ pub fn world_of(
   truth: Behavior,
   block_count: Size,
   candidates: [Behavior] = built_in,
-  may_fall_back: Bool = false,
+  is_provisional: Bool = false,
 ) -> World {
   firmware = image.from_bytes(firmware_of(block_count)) else panic("that's a fair size")
-  World(candidates, truth, firmware, [7; 16], may_fall_back, checks_buffer: candidates == built_in)
+  World(candidates, truth, firmware, [7; 16], is_provisional, checks_buffer: candidates == built_in)
 }
 
 // The example in README.md.

@@ -1,4 +1,5 @@
-// What a download has sent and heard, kept so that other behaviors can be judged by it later.
+// What a download has sent and heard, kept so that other behaviors can be judged by it later: to
+// fall back on them, or to find the kinds for a `check line`.
 //
 // Running those beside the download would slow down every unit that matches its `at` line.
 

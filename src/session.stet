@@ -140,10 +140,10 @@ fn Session.fall_back(
 fn Session.download(self, standing: Standing, settings: Settings) -> Ending? {
   // It drives one Transfer as proofs/world.stet does, and returns that Transfer's own outcome.
   claim Transfer.new.calls.size <= 1
-  claim before Transfer.new(behaviors, block_count, may_fall_back, checks_buffer) {
+  claim before Transfer.new(behaviors, block_count, is_provisional, checks_buffer) {
     behaviors == standing.narrow(settings.behaviors)
       and block_count == settings.firmware.block_count()
-      and may_fall_back == (standing is :listed(_))
+      and is_provisional == (standing is :listed(_))
       and checks_buffer == (standing is :no_file)
   }
 
@@ -177,7 +177,7 @@ fn Session.download(self, standing: Standing, settings: Settings) -> Ending? {
   var download = Transfer(
     standing.narrow(settings.behaviors),
     settings.firmware.block_count(),
-    may_fall_back: standing is :listed(_),
+    is_provisional: standing is :listed(_),
     checks_buffer: standing is :no_file,
   )
   outcome = try @deliver(edit download, settings)

@@ -41,15 +41,22 @@ pub data Burst { first_serial: Int, frames: List<Frame>, spacing: Spacing }
 
 pub type Step = send(Burst) | stop(Outcome)
 
+// How far a transfer can rely on the behaviors that it's running.
+pub type Basis =
+  | settled  // there are no others to try
+  // They're those of an `at` line, which may be out of date. So it keeps a journal of each frame up
+  // to the latest that was answered, by which to judge others for a fallback or a `check line`.
+  | provisional(List<Entry>)
+  // They replaced provisional ones, so the earlier frames weren't checked against them.
+  | fallen_back
+
 pub type Transfer {
   pub readonly known: Belief,
   pub readonly block_count: Size,
   pub readonly bursts: Int = 0,
   pub readonly blocks_sent: Int = 0,
   pub readonly stored: Size = 0,  // as of the latest step
-  // each frame up to the latest that was answered, or none if the transfer can't fall back
-  pub readonly entries: List<Entry>?,
-  pub readonly has_fallen_back: Bool = false,
+  pub readonly basis: Basis,
   plan: Planner,
   spacer: Spacer = Spacer(),
   attempts: Int = 0,  // bursts since `stored` last grew
@@ -60,22 +67,20 @@ pub type Transfer {
   claim every unit in @known.possible { unit.stored >= @stored }
   // Nor has one that every frame was checked against misplaced a block, got a lap ahead, or gone
   // past the image.
-  claim @has_fallen_back
+  claim @basis is :fallen_back
     or (@known.is_clean() and @known.is_within(min(@stored + max_buffer, @block_count)))
-  // It falls back once at most.
-  claim if @has_fallen_back { @entries is none }
 
 pub fn Transfer.new(
   behaviors: [Behavior],
   block_count: Size,
-  may_fall_back: Bool = false,
+  is_provisional: Bool = false,
   checks_buffer: Bool = false,
 ) -> Transfer {
-  claim result.block_count == block_count and not result.has_fallen_back
-  claim if result.entries is some(entries) {
-    may_fall_back and entries.is_empty()
+  claim result.block_count == block_count
+  claim if is_provisional {
+    result.basis is :provisional(entries) and entries.is_empty()
   } else {
-    not may_fall_back
+    result.basis is :settled
   }
 
   claim result.stored == 0 and result.attempts == 0 and result.polls == 0
@@ -87,14 +92,19 @@ pub fn Transfer.new(
       == (behaviors.has(unit.behavior) and unit == Unit { behavior: unit.behavior })
   }
 
-  entries = if may_fall_back { List<Entry>() } else { none }
-  Transfer { known: Belief(behaviors), block_count, entries, plan: Planner(checks_buffer) }
+  basis: Basis = if is_provisional { :provisional([]) } else { :settled }
+  Transfer { known: Belief(behaviors), block_count, basis, plan: Planner(checks_buffer) }
+}
+
+fn Transfer.entries(self) -> [Entry] {
+  :provisional(entries) = @basis else panic("only a provisional transfer has a journal")
+  entries
 }
 
 // Returns all that the unit could be, if it has one of these behaviors.
 pub fn Transfer.belief_in(self, behaviors: [Behavior]) -> Belief {
-  require @entries is not none
-  claim if @entries is some(entries) {
+  require @basis is :provisional(_)
+  claim if @basis is :provisional(entries) {
     every unit: Unit {
       result.confirmed.has(unit) == journal.explains(unit, behaviors, entries)
     }
@@ -102,22 +112,20 @@ pub fn Transfer.belief_in(self, behaviors: [Behavior]) -> Belief {
 
   claim result.answered == @known.answered and result.pending == @known.pending
 
-  entries = @entries else panic("it may fall back")
   var known = copy @known
-  known.replace_confirmed(journal.replay(behaviors, entries))
+  known.replace_confirmed(journal.replay(behaviors, @entries()))
   known
 }
 
 // Whether any block has been sent under a counter that isn't its own for this rollover.
 pub fn Transfer.has_misnumbered(self, rollover: Rollover) -> Bool {
-  entries = @entries else panic("it may fall back")
-  entries.any(entry => entry.frame.is_misnumbered(rollover))
+  @entries().any(entry => entry.frame.is_misnumbered(rollover))
     or @known.pending.any(frame => frame.is_misnumbered(rollover))
 }
 
 // Returns those of `behaviors` that explain every reply so far, and may have misplaced a block.
 pub fn Transfer.suspects(self, behaviors: [Behavior]) -> Set<Behavior> {
-  require @entries is not none
+  require @basis is :provisional(_)
   claim every candidate: Behavior {
     result.has(candidate) == any unit in @belief_in(behaviors).possible {
       unit.is_spoiled and unit.behavior == candidate
@@ -128,16 +136,17 @@ pub fn Transfer.suspects(self, behaviors: [Behavior]) -> Set<Behavior> {
 }
 
 // Returns the same download, going on with those of `behaviors` that explain every reply so far.
+// The result has no journal, so a download falls back once at most.
 pub fn Transfer.fall_back(self, behaviors: [Behavior]) -> Transfer {
-  require @entries is not none
-  claim if @entries is some(entries) {
+  require @basis is :provisional(_)
+  claim if @basis is :provisional(entries) {
     every unit: Unit {
       result.known.confirmed.has(unit) == journal.explains(unit, behaviors, entries)
     }
   }
 
   claim result.known.answered == @known.answered and result.known.pending == @known.pending
-  claim result.block_count == @block_count and result.has_fallen_back
+  claim result.block_count == @block_count and result.basis is :fallen_back
   claim result.attempts == 0 and result.polls == @polls
 
   known = @belief_in(behaviors)
@@ -148,8 +157,7 @@ pub fn Transfer.fall_back(self, behaviors: [Behavior]) -> Transfer {
     bursts: @bursts,
     blocks_sent: @blocks_sent,
     stored: if known.confirmed.is_empty() { @stored } else { known.stored() },
-    entries: none,
-    has_fallen_back: true,
+    basis: :fallen_back,
     plan: Planner(),
     polls: @polls,
   }
@@ -182,17 +190,14 @@ spec fn Transfer.is_out_of_tries(self) -> Bool {
 
 pub fn Transfer.observe(edit self, serial: u32, ack: Ack) {
   claim @known.has_learned(old @known, serial, ack)
-  claim identical(self, Transfer { ..old self, known: @known, entries: @entries, polls: @polls })
+  claim identical(self, Transfer { ..old self, known: @known, basis: @basis, polls: @polls })
 
   // The journal gains just the frames that this reply settles.
-  claim (@entries is none) == (old @entries is none)
-  claim if @entries is some(entries) and old @entries is some(earlier) {
-    journal.has_recorded(
-      entries,
-      earlier,
-      (old @known.pending)[..@known.answered - old @known.answered],
-      ack,
-    )
+  claim if old @basis is :provisional(earlier) {
+    answered_frames = (old @known.pending)[..@known.answered - old @known.answered]
+    @basis is :provisional(entries) and journal.has_recorded(entries, earlier, answered_frames, ack)
+  } else {
+    @basis == old @basis
   }
 
   // No poll that was sent before a new reply counts toward giving up for silence.
@@ -200,7 +205,7 @@ pub fn Transfer.observe(edit self, serial: u32, ack: Ack) {
   claim @work_left() <= (old self).work_left()
 
   answered = @known.answered
-  if edit @entries is some(entries) and answered < serial < @known.next_serial() {
+  if edit @basis is :provisional(entries) and answered < serial < @known.next_serial() {
     journal.record(edit entries, @known.pending[..serial - answered], ack)
   }
 
@@ -288,8 +293,7 @@ pub fn Transfer.next_step(edit self) -> Step {
   }
 
   // It goes by the blocks that every remaining model has stored.
-  claim @block_count == old @block_count
-  claim @entries == old @entries and @has_fallen_back == old @has_fallen_back
+  claim @block_count == old @block_count and @basis == old @basis
   claim @stored == if @known.confirmed.is_empty() { old @stored } else { (old @known).stored() }
 
   claim (result is :stop(:complete))
@@ -357,7 +361,7 @@ pub fn Transfer.next_step(edit self) -> Step {
   if @attempts >= max_attempts {
     // Transfer's claims rule this out until a fallback. After one, the models agree on the counter
     // of the last block stored, and none has misplaced a block, so they're within a block or two.
-    if @has_fallen_back and @known.possible.any(unit => unit.stored > stored + max_buffer) {
+    if @basis is :fallen_back and @known.possible.any(unit => unit.stored > stored + max_buffer) {
       panic("no model is over a buffer ahead")
     }
 

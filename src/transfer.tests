@@ -468,7 +468,7 @@ fn run_with_fallback(
   loses_frame: fn(Frame) -> Bool = no_frame,
   loses_reply: fn() -> Bool = no_reply,
 ) -> Run {
-  var download = world_of(truth, block_count, listed, may_fall_back: true)
+  var download = world_of(truth, block_count, listed, is_provisional: true)
   loop {
     burst = match download.step() {
       :send(next) => next
@@ -519,13 +519,13 @@ test "a unit that's listed is served just as if there were no fallback" (
   ended =
     run_with_fallback(truth, 270, listed, widest, _ => out.below(5) == 0, () => back.below(5) == 0)
   expect ended.outcome == plain.outcome and ended.device == plain.device
-  expect Transfer { ..ended.transfer, entries: none } == plain.transfer
+  expect Transfer { ..ended.transfer, basis: :settled } == plain.transfer
 }
 
 test "a unit whose interval isn't listed falls back, and is identified as usual" (truth: BuiltIn) {
   listed = Behavior { ..typical, buffer: each(1, 8), ack_interval: truth.ack_interval % 8 + 1 }
   ended = run_with_fallback(truth, 100, [listed], built_in)
-  expect ended.transfer.has_fallen_back and ended.outcome == :complete
+  expect ended.transfer.basis is :fallen_back and ended.outcome == :complete
   expect ended.transfer.known.behaviors() == run_cleanly(truth, 100).transfer.known.behaviors()
 }
 
@@ -576,14 +576,14 @@ test "a misplaced block that waits in the buffer isn't brought into the flash" {
 test "a unit that only discarded a block at the rollover goes on" {
   truth = Behavior { ..typical, rollover: :one }
   ended = run_with_fallback(truth, 300, [typical], [truth])
-  expect ended.transfer.has_fallen_back and ended.outcome == :complete
+  expect ended.transfer.basis is :fallen_back and ended.outcome == :complete
 }
 
 test "blocks that are on their way at a fallback are accounted for before it goes on" {
   listed = Behavior { ..typical, buffer: 6 }
   truth = Behavior { ..listed, rollover: :one }
   block_count = each(257, 258)
-  var download = world_of(truth, block_count, [listed], may_fall_back: true)
+  var download = world_of(truth, block_count, [listed], is_provisional: true)
 
   // The reply to block 256 crosses the line out, and the rest were sent with it.
   while download.step() is :send(burst) {
@@ -631,7 +631,7 @@ test "no behavior is suspected if every block was numbered its way" (
 ) {
   set_time_limit(120s)
   listed = [Behavior { ..twin, ack_interval: truth.ack_interval }, truth][..each(1, 2)]
-  var download = world_of(truth, 250 + seed % 300, listed, may_fall_back: true)
+  var download = world_of(truth, 250 + seed % 300, listed, is_provisional: true)
   var luck = random.new(seed)
   while download.step() is :send(burst) {
     for offset in 0..burst.frames.size {
