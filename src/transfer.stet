@@ -5,11 +5,7 @@ import ./belief { Belief }
 import ./journal { Entry }
 import ./model { Ack, Block, Frame, Unit }
 import ./planner { Planner }
-import ./spacer { Spacer, Spacing }
-
-// How many bursts in a row may be answered without another block being stored. The last two have
-// full spacing: one may only show which way the unit wraps, and the other then stores the block.
-const max_attempts = 20
+import ./spacer { Spacer, Spacing, max_attempts }
 
 // How many times a silent unit is polled again.
 const max_polls = 30
@@ -174,18 +170,18 @@ spec fn Transfer.is_unfinished(self) -> Bool {
   not @known.is_clean() or any unit in @known.confirmed { unit.stored < @block_count }
 }
 
-// How many bursts have been sent since a reply last showed another block to be stored.
-spec fn Transfer.tries(self) -> Int {
+// What `attempts` is once the latest replies are counted, since it lags until the next step.
+spec fn Transfer.current_attempts(self) -> Int {
   if every unit in @known.confirmed { unit.stored > @stored } { 0 } else { @attempts }
 }
 
-// These two have the numbers from NOTES.md, so that they check the constants too.
+// These two have the numbers from README.md, so that they check the constants too.
 spec fn Transfer.is_out_of_polls(self) -> Bool {
   @is_unfinished() and @is_waiting() and @polls >= 30
 }
 
-spec fn Transfer.is_out_of_tries(self) -> Bool {
-  @is_unfinished() and @known.is_clean() and not @is_waiting() and @tries() >= 20
+spec fn Transfer.is_out_of_attempts(self) -> Bool {
+  @is_unfinished() and @known.is_clean() and not @is_waiting() and @current_attempts() >= 20
 }
 
 pub fn Transfer.observe(edit self, serial: u32, ack: Ack) {
@@ -301,13 +297,13 @@ pub fn Transfer.next_step(edit self) -> Step {
       and @known.is_clean()
       and every unit in @known.confirmed { unit.stored >= @block_count })
 
-  // It gives up exactly when NOTES.md says, and for the reason that it gives.
+  // It gives up exactly when README.md says, and for the reason that it gives.
   claim (result is :stop(:unexplained)) == @known.confirmed.is_empty()
   claim (result is :stop(:spoiled(_))) == (not @known.is_clean() and not (old self).is_waiting())
   claim if result is :stop(:spoiled(victim)) { @known.possible.has(victim) and victim.is_spoiled }
   claim (result is :stop(:no_reply)) == (old self).is_out_of_polls()
-  claim (result is :stop(:unresolved(_) | :stalled)) == (old self).is_out_of_tries()
-  claim if (old self).is_out_of_tries() {
+  claim (result is :stop(:unresolved(_) | :stalled)) == (old self).is_out_of_attempts()
+  claim if (old self).is_out_of_attempts() {
     (result is :stop(:unresolved(_))) == is_disputed(@known, @stored + 1)
   }
 
@@ -321,15 +317,19 @@ pub fn Transfer.next_step(edit self) -> Step {
 
   // While blocks are unaccounted for, it only polls.
   claim if result is :send(burst) and (old self).is_waiting() {
-    burst.frames == [:poll] and @polls == old @polls + 1 and @attempts == (old self).tries()
+    burst.frames == [:poll]
+      and @polls == old @polls + 1
+      and @attempts == (old self).current_attempts()
   }
 
-  // Any other burst counts as a try, and has the next block under every counter that's safe.
+  // Any other burst counts as an attempt, and has the next block under every counter that's safe.
   claim if result is :send(burst) and not (old self).is_waiting() {
-    @polls == 0 and @attempts == (old self).tries() + 1 and every unit in @known.confirmed {
-      needed = Frame.block(unit.expected(@stored + 1))
-      burst.frames.has(needed) or @known.is_risky(needed)
-    }
+    @polls == 0
+      and @attempts == (old self).current_attempts() + 1
+      and every unit in @known.confirmed {
+        needed = Frame.block(unit.expected(@stored + 1))
+        burst.frames.has(needed) or @known.is_risky(needed)
+      }
   }
 
   // Before it gives up on a unit that replies, it sends two bursts whose frames are a timeout
