@@ -17,6 +17,8 @@ pub fn Rollover.counter_for(self, position: Size) -> u8 {
 
 pub const max_buffer = 16
 pub const max_ack_interval = 16
+pub const max_built_in_buffer = 8
+const max_built_in_ack_interval = 8
 
 pub type BufferSize = Int where 1 <= it <= max_buffer
 pub type AckInterval = Int where 1 <= it <= max_ack_interval
@@ -46,7 +48,9 @@ pub fn all() -> List<Behavior> {
   behaviors
 }
 
-pub fn Behavior.is_built_in(self) -> Bool { @buffer <= 8 and @ack_interval <= 8 }
+pub fn Behavior.is_built_in(self) -> Bool {
+  @buffer <= max_built_in_buffer and @ack_interval <= max_built_in_ack_interval
+}
 
 // Returns the behaviors that the server knows without being told.
 pub fn catalog() -> List<Behavior> { all().filter(candidate => candidate.is_built_in()) }

@@ -1,6 +1,6 @@
 // Chooses the frames of the next burst. These are only proposals: a Belief decides which are safe.
 
-import ./behavior { max_buffer, rollover_position }
+import ./behavior { max_buffer, max_built_in_buffer, rollover_position }
 import ./belief { Belief }
 import ./model { Ack, Block, Frame, Unit }
 
@@ -8,11 +8,15 @@ import ./model { Ack, Block, Frame, Unit }
 // several times over.
 const probe_copies = 3
 
+const rollover_probe = Block { position: rollover_position, counter: 1 }
+
 // A unit with more buffer than any built-in behavior could take the rollover probe for block 257.
-// So it's first sent block 249 when it has 240, which only such a unit can hold. The download then
-// pauses at block 248 for the probe, and no model explains a reply that shows 249.
-const buffer_check_point = 240
-const buffer_check = Frame.block(Block { position: 249, counter: 249 })
+// So the buffer check comes first: the block just after the earliest pause for that probe, sent
+// while the largest built-in buffer falls one short of it. Only a larger buffer holds that block,
+// and no model then explains the reply that shows it to be stored.
+const earliest_probe_point = rollover_position - max_built_in_buffer
+const buffer_check = Block { position: earliest_probe_point + 1, counter: earliest_probe_point + 1 }
+const buffer_check_point = earliest_probe_point - max_built_in_buffer
 
 // Each block that's unaccounted for doubles the states that a Belief tracks for every behavior.
 const max_burst = 8
@@ -215,10 +219,19 @@ fn rollover_probe_point(known: Belief) -> Size {
   rollover_position - (buffers.max() else panic("some remaining behavior wraps to zero"))
 }
 
+// Where a download is on its way to the rollover, in the order that it gets there. The number is
+// the point at which it will pause for the rollover probe.
+type Stage =
+  | before_buffer_check
+  | at_buffer_check(Size)
+  | before_rollover_probe(Size)
+  | at_rollover_probe
+  | clear  // it's past that probe, or needs none
+
 pub type Planner {
   checks_buffer: Bool,  // whether the behaviors are just the built-in ones, and not the operator's
   tried: Set<Probe>,
-  bursts: Int = 0,
+  proposals: Int = 0,  // paces the retries of probes, and starts afresh with them at a fallback
 }
 
 pub fn Planner.new(checks_buffer: Bool = false) -> Planner {
@@ -226,6 +239,17 @@ pub fn Planner.new(checks_buffer: Bool = false) -> Planner {
 }
 
 pub fn Planner.forget_probes(edit self) { @tried.clear() }
+
+fn Planner.stage(self, known: Belief, block_count: Size) -> Stage {
+  if not needs_rollover_probe(known, block_count) { return :clear }
+  stored = known.stored()
+  probe_point = rollover_probe_point(known)
+  if stored > probe_point { return :clear }
+  if stored == probe_point { return :at_rollover_probe }
+  if @checks_buffer and stored < buffer_check_point { return :before_buffer_check }
+  if @checks_buffer and stored == buffer_check_point { return :at_buffer_check(probe_point) }
+  :before_rollover_probe(probe_point)
+}
 
 // Returns the most informative probe that hasn't been tried lately, or else the next blocks. It has
 // no block beyond the one at `last`.
@@ -256,7 +280,8 @@ pub fn Planner.propose(edit self, known: Belief, block_count: Size) -> List<Fram
     if may_need_rollover_probe(known, block_count) and is_largest_wrapping_to_zero(known, buffer) {
       if known.stored() < 256 - buffer {
         every frame in result {
-          frame.is_within(256 - buffer) or (@checks_buffer and frame == buffer_check)
+          frame.is_within(256 - buffer)
+            or (@checks_buffer and frame == :block(Block { position: 249, counter: 249 }))
         }
       } else if known.stored() == 256 - buffer {
         result.first() == :block(Block { position: 256, counter: 1 })
@@ -266,21 +291,18 @@ pub fn Planner.propose(edit self, known: Belief, block_count: Size) -> List<Fram
 
   // A probe that taught nothing was either lost or quietly discarded. It's worth another try, but
   // less and less often.
-  @bursts += 1
-  if @bursts.is_power_of_two() { @forget_probes() }
+  @proposals += 1
+  if @proposals.is_power_of_two() { @forget_probes() }
 
-  if not needs_rollover_probe(known, block_count) { return @best_burst(known, block_count) }
-  point = rollover_probe_point(known)
-  if known.stored() < point {
-    if not @checks_buffer or known.stored() > buffer_check_point {
-      return @best_burst(known, point)
-    }
-
-    if known.stored() < buffer_check_point { return @best_burst(known, buffer_check_point) }
-    return List.filled(probe_copies, buffer_check) + @best_burst(known, point)
+  // The burst begins with copies of `lead`, if there is one, and its other blocks stop at `last`.
+  (lead, last): (Block?, Size) = match @stage(known, block_count) {
+    :before_buffer_check => (none, buffer_check_point)
+    :at_buffer_check(probe_point) => (buffer_check, probe_point)
+    :before_rollover_probe(probe_point) => (none, probe_point)
+    :at_rollover_probe => (rollover_probe, block_count)
+    :clear => (none, block_count)
   }
 
-  copies = if known.stored() == point { probe_copies } else { 0 }
-  probe = Frame.block(Block { position: rollover_position, counter: 1 })
-  List.filled(copies, probe) + @best_burst(known, block_count)
+  frames = @best_burst(known, last)
+  if lead is some(block) { List.filled(probe_copies, Frame.block(block)) + frames } else { frames }
 }

@@ -49,7 +49,7 @@ pub type Basis =
 pub type Transfer {
   pub readonly known: Belief,
   pub readonly block_count: Size,
-  pub readonly bursts: Int = 0,
+  pub readonly bursts: Int = 0,  // in the whole download, even across a fallback
   pub readonly blocks_sent: Int = 0,
   pub readonly stored: Size = 0,  // as of the latest step
   pub readonly basis: Basis,
