@@ -34,15 +34,22 @@ pub fn firmware_of(block_count: Int) -> List<u8> {
   bytes
 }
 
-// The start of a download to the separate bootloader, with each of `candidates` still possible.
-pub fn world_of(
-  truth: Behavior,
-  block_count: Size,
-  candidates: [Behavior] = built_in,
-  is_provisional: Bool = false,
-) -> World {
+// What a units file says of the unit.
+pub type Setup =
+  | no_file                   // the server has the built-in behaviors
+  | unlisted(List<Behavior>)  // the file has these, and no `at` line for it
+  | listed(List<Behavior>)    // its `at` line allows these
+
+// The start of a download to the separate bootloader, set up as a session would be. So the buffer
+// is only checked when there's no file, since the server takes a file's word for it.
+pub fn world_of(truth: Behavior, block_count: Size, setup: Setup = :no_file) -> World {
   firmware = image.from_bytes(firmware_of(block_count)) else panic("that's a fair size")
-  World(candidates, truth, firmware, [7; 16], is_provisional, checks_buffer: candidates == built_in)
+  token = [u8(7); 16]
+  match setup {
+    :no_file => World(built_in, truth, firmware, token, checks_buffer: true)
+    :unlisted(behaviors) => World(behaviors, truth, firmware, token)
+    :listed(behaviors) => World(behaviors, truth, firmware, token, is_provisional: true)
+  }
 }
 
 // The example in README.md.

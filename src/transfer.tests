@@ -2,35 +2,52 @@ import random
 import /demo/radio { Radio }
 import /proofs/world { World }
 import ./behavior { Rollover }
-import ./helpers { BuiltIn, built_in, typical, widest, world_of }
+import ./helpers { BuiltIn, Setup, built_in, typical, widest, world_of }
 
 data Run { outcome: Outcome, transfer: Transfer, device: Radio }
 
-// Checks what any ending must satisfy, going by the bootloader's own flash.
-fn finish(download: World, truth: Behavior, outcome: Outcome) -> Run {
-  expect download.server.known.behaviors().has(truth)
-  expect download.firmware.bytes.starts_with(download.device.flash)
-  if outcome == :complete { expect download.device.flash == download.firmware.bytes }
+// What a run holds the server to. A unit that's kept safe is never sent a block that it would
+// misplace, and its flash is right at the end. One that's tracked is never crossed out.
+table Promise | keeps_safe: Bool | tracks: Bool {
+  described   | true             | true
+  unharmed    | true             | false  // the server may lack its behavior, and relies on the buffer check
+  mislisted   | false            | false  // the server takes its `at` line's word until it falls back
+}
+
+// Checks how a download ended, going by the bootloader's own flash.
+fn finish(download: World, outcome: Outcome, promise: Promise) -> Run {
+  if promise.tracks {
+    expect download.server.known.behaviors().has(download.unit().behavior)
+  }
+
+  // Such a unit may have misplaced a block while it was mislisted.
+  is_excused = outcome is :spoiled(_) and download.server.basis is :fallen_back
+  if promise.keeps_safe and not is_excused {
+    expect download.firmware.bytes.starts_with(download.device.flash)
+    if outcome == :complete { expect download.device.flash == download.firmware.bytes }
+  }
+
   Run { outcome, transfer: download.server, device: download.device }
 }
 
-// Runs a download to the separate bootloader, and checks the rules at every frame.
-fn run(
-  truth: Behavior,
-  block_count: Size,
+// Plays a download until the server stops, and checks the promise at every frame.
+fn play(
+  edit download: World,
+  promise: Promise,
   loses_frame: fn(Frame) -> Bool,
   loses_reply: fn() -> Bool,
-  candidates: [Behavior] = built_in,
-) -> Run {
-  var download = world_of(truth, block_count, candidates)
+) -> Outcome {
   loop {
     burst = match download.step() {
       :send(next) => next
-      :stop(outcome) => return finish(download, truth, outcome)
+      :stop(outcome) => return outcome
     }
 
     for offset, frame in burst.frames {
-      expect not download.unit().misplaces(frame)
+      if promise.keeps_safe and frame is :block(_) {
+        expect not download.unit().is_spoiled and not download.unit().misplaces(frame)
+      }
+
       if loses_frame(frame) { continue }
       next_reply = download.replies.size
       download.deliver_frame(u32(burst.first_serial + offset))
@@ -39,17 +56,51 @@ fn run(
       }
     }
 
-    expect download.server.known.possible.has(download.unit())
+    if promise.tracks { expect download.server.known.possible.has(download.unit()) }
   }
 }
 
-fn run_cleanly(truth: Behavior, block_count: Size, candidates: [Behavior] = built_in) -> Run {
-  run(truth, block_count, _ => false, () => false, candidates)
+fn loses_no_frame(_frame: Frame) -> Bool { false }
+
+fn loses_no_reply() -> Bool { false }
+
+// Runs a download to the separate bootloader, by default on a clean link.
+fn run(
+  truth: Behavior,
+  block_count: Size,
+  loses_frame: fn(Frame) -> Bool = loses_no_frame,
+  loses_reply: fn() -> Bool = loses_no_reply,
+  setup: Setup = :no_file,
+  promise: Promise = :described,
+) -> Run {
+  var download = world_of(truth, block_count, setup)
+  outcome = play(edit download, promise, loses_frame, loses_reply)
+  finish(download, outcome, promise)
+}
+
+// Runs a download that starts with the `listed` behaviors, and falls back on `others` too if they
+// are all crossed out. `truth` is in one of the two lists.
+fn run_with_fallback(
+  truth: Behavior,
+  block_count: Size,
+  listed: [Behavior],
+  others: [Behavior],
+  loses_frame: fn(Frame) -> Bool = loses_no_frame,
+  loses_reply: fn() -> Bool = loses_no_reply,
+) -> Run {
+  var download = world_of(truth, block_count, :listed(listed))
+  promise: Promise = if listed.has(truth) { :described } else { :mislisted }
+  outcome = play(edit download, promise, loses_frame, loses_reply)
+  if outcome is not :unexplained { return finish(download, outcome, promise) }
+
+  download.fall_back(listed + others)
+  second_outcome = play(edit download, :described, loses_frame, loses_reply)
+  finish(download, second_outcome, :described)
 }
 
 test "a short image reaches any unit" (truth: BuiltIn) {
   block_count = each(1, 2, 20)
-  ended = run_cleanly(truth, block_count)
+  ended = run(truth, block_count)
   expect ended.outcome == :complete and ended.device.blocks_stored == block_count
 }
 
@@ -93,13 +144,13 @@ fn run_over(
   block_count: Size,
   edit out: Channel,
   edit back: Channel,
-  candidates: [Behavior],
+  setup: Setup,
 ) -> Run {
-  var download = world_of(truth, block_count, candidates)
+  var download = world_of(truth, block_count, setup)
   loop {
     match download.step() {
       :send(burst) => for offset in 0..burst.frames.size { out.carry(burst.first_serial + offset) }
-      :stop(outcome) => return finish(download, truth, outcome)
+      :stop(outcome) => return finish(download, outcome, :described)
     }
 
     first_reply = download.replies.size
@@ -110,16 +161,10 @@ fn run_over(
   }
 }
 
-fn run_in_disorder(
-  truth: Behavior,
-  loss: Int,
-  max_delay: Int,
-  seed: u64,
-  candidates: [Behavior] = built_in,
-) {
+fn run_in_disorder(truth: Behavior, loss: Int, max_delay: Int, seed: u64, setup: Setup = :no_file) {
   var out = Channel { luck: random.new(seed), loss, max_delay }
   var back = Channel { luck: random.new(seed + 1), loss, max_delay }
-  ended = run_over(truth, 270, edit out, edit back, candidates)
+  ended = run_over(truth, 270, edit out, edit back, setup)
   if ended.outcome is :unresolved(hazard) {
     expect not truth.acks_discards and truth.rollover == :one and ended.device.blocks_stored == 255
     expect hazard.block == Block { position: 256, counter: 1 }
@@ -151,7 +196,7 @@ test "any mix of behaviors gets through a link that loses, delays, repeats and r
 
   // Half of them share the unit's interval, or they'd all be ruled out at once.
   twins = others.map(other => Behavior { ..other, ack_interval: truth.ack_interval })
-  run_in_disorder(truth, 10, 5, seed, others + twins + [truth])
+  run_in_disorder(truth, 10, 5, seed, :unlisted(others + twins + [truth]))
 }
 
 type Timeouts = Int where 1 <= it <= 40
@@ -187,18 +232,18 @@ test "however slow the link, a unit is given up on just when 30 polls bring no w
 }
 
 test "when every reply is lost, nothing is crossed out" {
-  ended = run(typical, 10, _ => false, () => true)
+  ended = run(typical, 10, loses_reply: () => true)
   expect ended.outcome == :no_reply and ended.transfer.known.behaviors().size == 256
 }
 
 test "when every block is lost, the download stalls" {
-  expect run(typical, 10, frame => frame is :block(_), () => false).outcome == :stalled
+  expect run(typical, 10, frame => frame is :block(_)).outcome == :stalled
 }
 
 test "ignoring counter 0 looks the same as losing it, so counter 1 isn't risked" {
   quiet = Behavior { ..typical, acks_discards: false }
-  ignores = run_cleanly(Behavior { ..quiet, rollover: :one }, 300)
-  loses = run(quiet, 300, frame => frame is :block(block) and block.counter == 0, () => false)
+  ignores = run(Behavior { ..quiet, rollover: :one }, 300)
+  loses = run(quiet, 300, frame => frame is :block(block) and block.counter == 0)
   expect ignores.outcome == loses.outcome and ignores.transfer.known == loses.transfer.known
 
   :unresolved(hazard) = ignores.outcome else panic("it should be unresolved")
@@ -209,12 +254,12 @@ test "ignoring counter 0 looks the same as losing it, so counter 1 isn't risked"
 test "a unit that stops storing is only called unresolved if the next block's counter is in doubt" {
   last = each(1, 254, 255, 256, 300)
   truth = Behavior { ..typical, buffer: 1 }
-  ended = run(truth, 310, frame => frame is :block(block) and block.position > last, () => false)
+  ended = run(truth, 310, frame => frame is :block(block) and block.position > last)
   expect ended.device.blocks_stored == last and ended.transfer.stored == last
 
   // With a buffer of 1, both counters for block 256 are safe.
   expect ended.outcome == :stalled
-  wide = run(typical, 310, frame => frame is :block(block) and block.position > last, () => false)
+  wide = run(typical, 310, frame => frame is :block(block) and block.position > last)
   expect (wide.outcome is :unresolved(_)) == (last == 255)
 }
 
@@ -228,7 +273,7 @@ test "a reply that no behavior explains stops the download" {
 test "probes find every buffer, and identify every unit that acknowledges discards" {
   set_time_limit(120s)
   for truth in behavior.catalog().filter(candidate => candidate.rollover == :zero) {
-    known = run_cleanly(truth, 50).transfer.known
+    known = run(truth, 50).transfer.known
     expect planner.window(known) == truth.buffer
     expect known.behaviors().all(left => left.ack_interval == truth.ack_interval)
     if truth.acks_discards {
@@ -240,7 +285,7 @@ test "probes find every buffer, and identify every unit that acknowledges discar
 test "probes find buffers of up to 16 too" {
   set_time_limit(120s)
   for truth in widest.filter(each => each.rollover == :zero and each.ack_interval is 1 | 5 | 16) {
-    ended = run_cleanly(truth, 100, widest)
+    ended = run(truth, 100, setup: :unlisted(widest))
     left = ended.transfer.known.behaviors()
     expect ended.outcome == :complete
       and planner.window(ended.transfer.known) == min(truth.buffer, 8)
@@ -256,7 +301,7 @@ test "probes find buffers of up to 16 too" {
 test "a download reaches the pace that the buffer allows, and wastes few blocks on probes" (
   truth: BuiltIn,
 ) {
-  transfer = run_cleanly(truth, 240).transfer
+  transfer = run(truth, 240).transfer
   expect transfer.bursts <= 240 / truth.buffer + 3
   expect transfer.blocks_sent <= 240 + if truth.acks_discards { 3 } else { 20 }
 }
@@ -264,7 +309,7 @@ test "a download reaches the pace that the buffer allows, and wastes few blocks 
 test "every unit gets past the rollover, but for the quiet ones that can't be told apart safely" {
   set_time_limit(120s)
   for truth in behavior.catalog() {
-    ended = run_cleanly(truth, 260)
+    ended = run(truth, 260)
     if truth.rollover == :one and not truth.acks_discards and truth.buffer < 8 {
       expect ended.outcome is :unresolved(_) and ended.device.blocks_stored == 255
     } else {
@@ -274,35 +319,11 @@ test "every unit gets past the rollover, but for the quiet ones that can't be to
   }
 }
 
-// Runs a download to a unit that the server may have no description of, and checks that it comes
-// to no harm.
-fn run_unharmed(truth: Behavior, block_count: Size, loses_frame: fn(Frame) -> Bool) -> Outcome {
-  var download = world_of(truth, block_count)
-  loop {
-    burst = match download.step() {
-      :send(next) => next
-      :stop(outcome) => {
-        expect download.firmware.bytes.starts_with(download.device.flash)
-        if outcome == :complete { expect download.device.flash == download.firmware.bytes }
-        return outcome
-      }
-    }
-
-    for offset, frame in burst.frames {
-      if loses_frame(frame) { continue }
-      expect not download.unit().misplaces(frame)
-      next_reply = download.replies.size
-      download.deliver_frame(u32(burst.first_serial + offset))
-      if download.replies.size > next_reply { download.deliver_reply(next_reply) }
-    }
-  }
-}
-
 test "on a clean link, no unit that isn't built in misplaces a block" {
   set_time_limit(120s)
   block_count = each(256, 586)
   for truth in widest.filter(candidate => not candidate.is_built_in()) {
-    expect run_unharmed(truth, block_count, no_frame) is :complete | :unexplained
+    expect run(truth, block_count, promise: :unharmed).outcome is :complete | :unexplained
   }
 }
 
@@ -312,40 +333,31 @@ test "loss hides a large buffer only by taking every copy of block 249" (
 ) {
   set_time_limit(120s)
   var luck = random.new(seed), copies = 0
-  outcome = run_unharmed(
-    Behavior { ..truth, buffer: 9 + seed % 8, acks_discards: false },
-    260,
-    frame => {
-      if frame is not :block(Block { position: 249, .. }) { return luck.below(4) == 0 }
-      copies += 1
-      copies < 3
-    },
-  )
+  ended = run(Behavior { ..truth, buffer: 9 + seed % 8, acks_discards: false }, 260, frame => {
+    if frame is not :block(Block { position: 249, .. }) { return luck.below(4) == 0 }
+    copies += 1
+    copies < 3
+  }, promise: :unharmed)
 
-  expect outcome == :unexplained
+  expect ended.outcome == :unexplained
 }
 
 test "an open unit with a buffer over 8 needs no rollover probe, and is finished" (
   habits: BuiltIn,
 ) {
   truth = Behavior { ..habits, buffer: habits.buffer + 8, acks_discards: true }
-  expect run_unharmed(truth, 270, no_frame) == :complete
+  expect run(truth, 270, promise: :unharmed).outcome == :complete
 }
 
 test "a quiet unit with the largest buffer is finished, even if that buffer never showed" {
   truth = Behavior { ..typical, buffer: 8, acks_discards: false, rollover: :one }
   var highest = 0, lost = 0
-  ended = run(
-    truth,
-    260,
-    frame => {
-      :block(block) = frame else return false
-      is_deepest_probe = block.position == highest + 8 and block.position < 248
-      if is_deepest_probe { lost += 1 } else { highest = max(highest, block.position) }
-      is_deepest_probe
-    },
-    () => false,
-  )
+  ended = run(truth, 260, frame => {
+    :block(block) = frame else return false
+    is_deepest_probe = block.position == highest + 8 and block.position < 248
+    if is_deepest_probe { lost += 1 } else { highest = max(highest, block.position) }
+    is_deepest_probe
+  })
 
   expect lost <= 5 and ended.outcome == :complete
 }
@@ -385,9 +397,9 @@ test "a quiet unit that wraps to one is finished just if no twin that wraps to z
 
       // Its interval soon rules this one out, and then its buffer mustn't matter.
       stranger = Behavior { ..typical, buffer: max_buffer }
-      outcome = run_cleanly(truth, 260, [truth, twin, stranger]).outcome
+      outcome = run(truth, 260, setup: :unlisted([truth, twin, stranger])).outcome
       expect if buffer >= twin_buffer { outcome == :complete } else { outcome is :unresolved(_) }
-      expect run_cleanly(twin, 260, [truth, twin, stranger]).outcome == :complete
+      expect run(twin, 260, setup: :unlisted([truth, twin, stranger])).outcome == :complete
     }
   }
 }
@@ -398,7 +410,7 @@ test "on a clean link, any mix of behaviors is told apart as far as is safe" (
 ) {
   set_time_limit(120s)
   twins = others.map(other => Behavior { ..other, ack_interval: truth.ack_interval })
-  ended = run_cleanly(truth, 256, others + twins + [truth])
+  ended = run(truth, 256, setup: :unlisted(others + twins + [truth]))
   is_stranded = not truth.acks_discards
     and truth.rollover == :one
     and twins.any(twin => twin.rollover == :zero and twin.buffer > truth.buffer)
@@ -420,7 +432,7 @@ test "an image may end on either side of a rollover" {
   }
 
   block_count = each(255, 256, 257, 510, 511, 512)
-  ended = run_cleanly(truth, block_count)
+  ended = run(truth, block_count)
   expect ended.outcome == :complete and ended.device.blocks_stored == block_count
 }
 
@@ -439,7 +451,7 @@ test "the states stay few, however many behaviors there are and whichever blocks
   smallest = each(4, 8)
   missing = each(1, 30)
   truth = Behavior { ..typical, buffer: 16, ack_interval: 16, acks_discards: false }
-  var download = world_of(truth, 100, widest.filter(other => other.buffer >= smallest))
+  var download = world_of(truth, 100, :unlisted(widest.filter(other => other.buffer >= smallest)))
   while download.step() is :send(burst) {
     expect burst.frames.count(frame => frame is :block(_)) <= 8
     expect download.server.known.possible.size <= 128 * 512
@@ -454,57 +466,6 @@ test "the states stay few, however many behaviors there are and whichever blocks
   expect download.device.blocks_stored == missing - 1
 }
 
-fn no_frame(_frame: Frame) -> Bool { false }
-
-fn no_reply() -> Bool { false }
-
-// Runs a download that starts with the `listed` behaviors, and falls back on `others` too if they
-// are all crossed out. `truth` is in one of the two lists.
-fn run_with_fallback(
-  truth: Behavior,
-  block_count: Size,
-  listed: [Behavior],
-  others: [Behavior],
-  loses_frame: fn(Frame) -> Bool = no_frame,
-  loses_reply: fn() -> Bool = no_reply,
-) -> Run {
-  var download = world_of(truth, block_count, listed, is_provisional: true)
-  loop {
-    burst = match download.step() {
-      :send(next) => next
-      :stop(:unexplained) => {
-        download.fall_back(listed + others)
-        continue
-      }
-      :stop(outcome) => return judge(download, truth, outcome)
-    }
-
-    for offset, frame in burst.frames {
-      if download.is_described and frame is :block(_) {
-        expect not download.unit().is_spoiled and not download.unit().misplaces(frame)
-      }
-
-      if loses_frame(frame) { continue }
-      next_reply = download.replies.size
-      download.deliver_frame(u32(burst.first_serial + offset))
-      if download.replies.size > next_reply and not loses_reply() {
-        download.deliver_reply(next_reply)
-      }
-    }
-  }
-}
-
-// Until it falls back, the server takes the operator's word, and nothing is promised if that's
-// wrong.
-fn judge(download: World, truth: Behavior, outcome: Outcome) -> Run {
-  if download.is_described and outcome is not :spoiled(_) {
-    return finish(download, truth, outcome)
-  }
-
-  if download.is_described { expect download.server.known.behaviors().has(truth) }
-  Run { outcome, transfer: download.server, device: download.device }
-}
-
 test "a unit that's listed is served just as if there were no fallback" (
   truth: Behavior,
   others: List<Behavior>,
@@ -512,13 +473,14 @@ test "a unit that's listed is served just as if there were no fallback" (
 ) {
   listed = others.first_items(3) + [truth]
   var out = random.new(seed), back = random.new(seed + u64(1))
-  plain = run(truth, 270, _ => out.below(5) == 0, () => back.below(5) == 0, listed)
+  plain = run(truth, 270, _ => out.below(5) == 0, () => back.below(5) == 0, :unlisted(listed))
 
   out = random.new(seed)
   back = random.new(seed + u64(1))
   ended =
     run_with_fallback(truth, 270, listed, widest, _ => out.below(5) == 0, () => back.below(5) == 0)
   expect ended.outcome == plain.outcome and ended.device == plain.device
+  expect ended.transfer.basis is :provisional(_)
   expect Transfer { ..ended.transfer, basis: :settled } == plain.transfer
 }
 
@@ -526,7 +488,7 @@ test "a unit whose interval isn't listed falls back, and is identified as usual"
   listed = Behavior { ..typical, buffer: each(1, 8), ack_interval: truth.ack_interval % 8 + 1 }
   ended = run_with_fallback(truth, 100, [listed], built_in)
   expect ended.transfer.basis is :fallen_back and ended.outcome == :complete
-  expect ended.transfer.known.behaviors() == run_cleanly(truth, 100).transfer.known.behaviors()
+  expect ended.transfer.known.behaviors() == run(truth, 100).transfer.known.behaviors()
 }
 
 test "after a fallback, no block is misplaced, and no spoiled image is called complete" (
@@ -583,7 +545,7 @@ test "blocks that are on their way at a fallback are accounted for before it goe
   listed = Behavior { ..typical, buffer: 6 }
   truth = Behavior { ..listed, rollover: :one }
   block_count = each(257, 258)
-  var download = world_of(truth, block_count, [listed], is_provisional: true)
+  var download = world_of(truth, block_count, :listed([listed]))
 
   // The reply to block 256 crosses the line out, and the rest were sent with it.
   while download.step() is :send(burst) {
@@ -631,7 +593,7 @@ test "no behavior is suspected if every block was numbered its way" (
 ) {
   set_time_limit(120s)
   listed = [Behavior { ..twin, ack_interval: truth.ack_interval }, truth][..each(1, 2)]
-  var download = world_of(truth, 250 + seed % 300, listed, is_provisional: true)
+  var download = world_of(truth, 250 + seed % 300, :listed(listed))
   var luck = random.new(seed)
   while download.step() is :send(burst) {
     for offset in 0..burst.frames.size {
