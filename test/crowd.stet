@@ -1,52 +1,28 @@
 // Checks that one address can't shut the others out, on a server with the usual 1,024 descriptors.
 // A scene can't show this, since all of its clients have the same address.
-import exec
-import io
 import net
-import settings
-import tasks
 import /demo/radio { Habits }
+import ./harness { Server }
 
-const server_host: Host = "127.0.0.1"
+const crowd: Host = "127.0.0.1"
+const outsider: Host = "127.0.0.2"
 
-// Says HELLO, and accepts the offer if one comes in time. The unit then stays silent.
-fn begin_download(socket: net.Socket, port: net.Port, patience: Duration) -> Bool {
-  _ = Udp.send(socket, server_host, port, radio.hello())
-  var offer = List<u8>()
-  :ok(_, server) =
-    tasks.limit_waits(patience, () => Udp.receive(socket, edit offer, 1024)) else return false
+// Returns true if a unit at this address gets an offer in time. It accepts, and then stays silent.
+fn is_served(server: Server, from: Host, patience: Duration) -> Bool {
   habits = Habits { buffer: 1, ack_every: 1, is_quiet: true, wraps_to: 0 }
-  device = radio.take_offer(habits, offer) else panic("that isn't an offer")
-  _ = Udp.reply(socket, server, device.accept())
-  true
+  server.begin_download(net.listen_udp(from, 0), habits, patience) is not none
 }
 
-fn main() {
-  port = settings.port("PORT") else panic("PORT isn't set")
-  program = Env.get("PROGRAM") else panic("PROGRAM isn't set")
-  outsider = net.listen_udp("127.0.0.2", 0) catch _ {
-    skip_file = settings.path("SKIP_FILE") else panic("SKIP_FILE isn't set")
-    return io.save(skip_file, "there's no second loopback address")
-  }
-
-  io.save("crowd.bin", "firmware")
-
-  // With this timeout, none of the crowd's downloads ends during the test.
-  script = `ulimit -n 1024 && exec "$0" --listen "$1" --image crowd.bin --timeout 1m`
-  command = exec.any_program("/bin/sh", ["-c", script, copy Str(program), "{server_host}:{port}"])
-  :started(server) = exec.start(command, exec.Start { output: :pipe, error: :inherit })
-    else panic("the server didn't start")
-  output = Exec.stream(server, :output)
-  if output?.next() is none { panic("the server isn't listening") }
-
+// Returns how many downloads the crowd holds, once it has taken all that it can.
+fn fill(server: Server) -> Int {
   for _ in 0..200 {
-    if not begin_download(net.listen_udp("127.0.0.1", 0), port, 10s) { panic("there was no offer") }
+    if not is_served(server, crowd, 10s) { panic("there was no offer") }
   }
 
-  // The crowd then takes all that it can, until it has been refused for a whole second.
+  // It goes on until it has been refused for a whole second.
   var held = 200, refusals = 0
   while refusals < 20 and held < 1024 {
-    if begin_download(net.listen_udp("127.0.0.1", 0), port, 50ms) {
+    if is_served(server, crowd, 50ms) {
       held += 1
       refusals = 0
     } else {
@@ -54,9 +30,18 @@ fn main() {
     }
   }
 
-  if not begin_download(outsider, port, 10s) {
-    panic("one address holds {held} downloads, and another gets no offer")
-  }
+  held
+}
 
-  :exited(0) = exec.stop(server, :term, 10s) else panic("the server didn't exit cleanly")
+fn main() {
+  if harness.skips_for_one_address() { return }
+  _ = harness.save_image(8)
+
+  // With this timeout, none of the crowd's downloads ends during the test.
+  harness.with_server(["--timeout", "1m"], server => {
+    held = fill(server)
+    if not is_served(server, outsider, 10s) {
+      panic("one address holds {held} downloads, and another gets no offer")
+    }
+  })
 }

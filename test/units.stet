@@ -1,14 +1,11 @@
 // Checks that what a units file says of one address doesn't affect a download at another, and
 // that one unit's fallback doesn't affect the others.
 // A scene can't show this, since all of its clients have the same address.
-import exec
 import io
-import net
-import random
-import settings
 import tasks
 import /demo/client
 import /demo/radio { Habits }
+import ./harness { Server }
 
 const listed: Host = "127.0.0.2"
 const listed_second: Host = "127.0.0.3"
@@ -99,50 +96,35 @@ fn is_reported(case: Case, output: Str) -> Bool {
   )
 }
 
-fn main() {
-  port = settings.port("PORT") else panic("PORT isn't set")
-  program = Env.get("PROGRAM") else panic("PROGRAM isn't set")
-  _trial = net.listen_udp(listed, 0) catch _ {
-    skip_file = settings.path("SKIP_FILE") else panic("SKIP_FILE isn't set")
-    return io.save(skip_file, "there's no second loopback address")
+fn check_download(server: Server, case: Case) {
+  device = client.download(server.port, case.habits, 0, 0, from: case.from)
+    else panic("{case} wasn't served")
+  if device.end_code != case.end_code or device.has_image() != (case.end_code == 0) {
+    panic("{case} ended wrongly")
   }
+}
 
-  var rng = random.new(1)
-  io.save("units.bin", List.filled_by(300_000, _ => u8(rng.below(256))))
-  io.save("units.txt", units)
-  command = exec.any_program(program, [
-    "--listen",
-    "127.0.0.1:{port}",
-    "--image",
-    "units.bin",
-    "--units",
-    "units.txt",
-  ])
-  :started(server) = exec.start(command, exec.Start { output: :pipe, error: :inherit })
-    else panic("the server didn't start")
-  output = Exec.stream(server, :output) else panic("the server has no output")
-  if output.next() is none { panic("the server isn't listening") }
-
-  _ = tasks.map(cases, case => {
-    device =
-      client.download(port, case.habits, 0, 0, from: case.from) else panic("{case} wasn't served")
-    if device.end_code != case.end_code or device.has_image() != (case.end_code == 0) {
-      panic("{case} ended wrongly")
-    }
-  })
-
-  // A report is printed after its END is sent, so the last may still be on its way.
+// A report is printed after its END is sent, so the last may still be on its way.
+fn await_reports(server: Server) -> Text {
   var printed = List<u8>()
   tasks.limit_waits(10s, () => {
-    while printed.utf8_lossy().count(" kind: ") < cases.size and output.next() is some(bytes) {
+    while printed.utf8_lossy().count(" kind: ") < cases.size and server.read() is some(bytes) {
       printed.extend(bytes)
     }
   })
 
-  :exited(0) = exec.stop(server, :term, 10s) else panic("the server didn't exit cleanly")
-  for case in cases {
-    if not is_reported(case, printed.utf8_lossy()) {
-      panic("{case} isn't in: {printed.utf8_lossy()}")
+  printed.utf8_lossy()
+}
+
+fn main() {
+  if harness.skips_for_one_address() { return }
+  _ = harness.save_image(300_000)
+  io.save("units.txt", units)
+  harness.with_server(["--units", "units.txt"], server => {
+    _ = tasks.map(cases, case => check_download(server, case))
+    printed = await_reports(server)
+    for case in cases {
+      if not is_reported(case, printed) { panic("{case} isn't in: {printed}") }
     }
-  }
+  })
 }
